@@ -1,0 +1,18 @@
+// A rating plan's values: the split point, and the weighting and ballast for each size of employer.
+import json { Json }
+import ./figures { Money, Ratio }
+
+// A band runs from its `expected_losses_from` up to the next band's, and the last one has no end.
+pub data Band { expected_losses_from: Money, weighting: Ratio, ballast: Money }
+pub Band is Json
+
+// These leave no gaps, so an employer of any size is in exactly one.
+pub type Bands = List<Band>
+  where 1 <= it.size <= 500 and it[0].expected_losses_from == 0 and is_rising(it),
+    "must be 1 to 500 bands, whose expected_losses_from start at 0 and rise"
+
+fn is_rising(bands: [Band]) -> Bool {
+  every i in 1..bands.size {
+    bands[i - 1].expected_losses_from < bands[i].expected_losses_from
+  }
+}

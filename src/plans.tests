@@ -1,0 +1,33 @@
+import server/scenarios { anonymous }
+import ./scenes { log_in, sample_plan, with_server }
+
+with scenarios
+
+test "only someone who is signed in can add a plan" {
+  with_server(() => {
+    expect anonymous().post("/plans", sample_plan).status() == 401
+    created = log_in("admin").post("/plans", sample_plan)
+    expect created.status() == 201
+    expect created.json_at("split_point") == "15000.00"
+    expect created.json_at("bands.1.weighting") == "0.1000"
+  })
+}
+
+test "a plan with a gap, a tie or a figure out of range is refused" {
+  with_server(() => {
+    admin = log_in("admin")
+    for (good, bad) in [
+      (`from":0`, `from":1`),
+      (`from":50000`, `from":0`),
+      ("0.05", "1.0001"),
+      ("0.05", "0.00005"),
+      ("20000", "-0.01"),
+      ("15000", "15000.005"),
+      ("15000", "1000000000000"),
+    ] {
+      expect admin.post("/plans", sample_plan.replace(good, bad)).status() == 400
+    }
+
+    expect admin.post("/plans", `{"name":"2027","split_point":1,"bands":[]}`).status() == 400
+  })
+}

@@ -1,0 +1,16 @@
+// Helpers for the tests that run the real server on a simulated network, disk and clock.
+import server/scenarios { TestClient, anonymous, as_user }
+import ./main
+
+pub fn with_server(scene: fn()) {
+  scenarios.run(main.main, settings: ["ADMIN_NAME=admin", "ADMIN_PASSWORD=admin password"], scene)
+}
+
+pub fn log_in(name: Str) -> TestClient {
+  as_user(name)
+    .with_login(anonymous().post("/login", "name={name}&password={name}+password", :form))
+}
+
+pub const sample_plan = `{"name":"2027","split_point":15000,"bands":[`
+  + `{"expected_losses_from":0,"weighting":0.05,"ballast":20000},`
+  + `{"expected_losses_from":50000,"weighting":0.10,"ballast":25000}]}`
