@@ -7,3 +7,20 @@ pub type Money = Dollars where 0 <= it <= 999_999_999_999.99
 
 // A share of something, such as a discount ratio or a weighting value.
 pub type Ratio = Rate where 0 <= it <= 1
+
+// Expected losses for each $100 of payroll.
+pub type LossRate = Rate where 0 <= it <= 1_000
+
+// A computed number, which is `units` / 10^`places`. Multiplying by a rate adds places, so that
+// nothing has to be rounded, and a Decimal's 64 bits wouldn't hold them all.
+pub data Figure<places> { units: Units }
+pub type Units = i128 where it >= 0
+
+// Shows every digit that isn't a trailing zero, and always at least two places.
+pub fn Figure.text(self) -> Text {
+  digits = "{@units}".pad_start(places + 1, '0')
+  point = digits.size - places
+  var end = digits.size
+  while end > point + 2 and digits[end - 1] == '0' { end -= 1 }
+  "{digits[..point]}.{digits[point..end]}"
+}

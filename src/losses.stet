@@ -1,0 +1,42 @@
+// The figures of one line on a worksheet: a claim's actual losses, or a payroll row's expected
+// ones.
+import ./figures { Figure, LossRate, Money, Ratio }
+
+pub const units_per_cent = 10_000_000_000  // in a Figure<12>
+pub const whole = 10_000                   // a Ratio of 1, in its units
+
+// Neither part can be negative, since both are Money.
+pub data Split { primary: Money, excess: Money }
+
+pub fn split(reported_value: Money, split_point: Money) -> Split {
+  claim never panics
+  claim result.primary + result.excess == reported_value
+  claim result.primary <= split_point
+  claim result.excess == 0 or result.primary == split_point
+
+  primary = min(reported_value, split_point)
+  Split { primary, excess: reported_value - primary }
+}
+
+// One class code's payroll for one year, and the rates that apply to it.
+pub data Exposure { payroll: Money, expected_loss_rate: LossRate, discount_ratio: Ratio }
+
+pub data Losses { total: Figure<12>, primary: Figure<12>, excess: Figure<12> }
+
+// The expected losses are payroll / 100 × the expected loss rate, and the discount ratio is the
+// share of them that's primary.
+pub fn expected_losses(exposure: Exposure) -> Losses {
+  claim never panics
+  claim result.total.units * 100 * whole
+    == exposure.payroll.units * units_per_cent * exposure.expected_loss_rate.units
+  claim result.primary.units * whole == result.total.units * exposure.discount_ratio.units
+  claim result.primary.units + result.excess.units == result.total.units
+
+  // Cents times a rate of four places for each $100 has eight places, and the ratio adds four.
+  expected = i128(exposure.payroll.units) * exposure.expected_loss_rate.units
+  Losses {
+    total: Figure { units: expected * whole },
+    primary: Figure { units: expected * exposure.discount_ratio.units },
+    excess: Figure { units: expected * (whole - exposure.discount_ratio.units) },
+  }
+}

@@ -1,0 +1,16 @@
+expect split(0, 15_000) == Split { primary: 0, excess: 0 }
+expect split(14_999.99, 15_000) == Split { primary: 14_999.99, excess: 0 }
+expect split(15_000, 15_000) == Split { primary: 15_000, excess: 0 }
+expect split(15_000.01, 15_000) == Split { primary: 15_000, excess: 0.01 }
+expect split(40, 0) == Split { primary: 0, excess: 40 }
+
+fn shown(payroll: Money, expected_loss_rate: LossRate, discount_ratio: Ratio) -> Text {
+  losses = expected_losses(Exposure { payroll, expected_loss_rate, discount_ratio })
+  "{losses.total.text()} = {losses.primary.text()} + {losses.excess.text()}"
+}
+
+expect shown(1_000_000, 2.5, 0.4) == "25000.00 = 10000.00 + 15000.00"
+
+// Fractions of a cent are kept.
+expect shown(1_234.56, 1.23, 0.37) == "15.185088 = 5.61848256 + 9.56660544"
+expect shown(0.01, 0.0001, 0.0001) == "0.00000001 = 0.000000000001 + 0.000000009999"
