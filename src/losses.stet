@@ -1,9 +1,6 @@
 // The figures of one line on a worksheet: a claim's actual losses, or a payroll row's expected
 // ones.
-import ./figures { Figure, LossRate, Money, Ratio }
-
-pub const units_per_cent = 10_000_000_000  // in a Figure<12>
-pub const whole = 10_000                   // a Ratio of 1, in its units
+import ./figures { Figure, LossRate, Money, Ratio, units_per_cent, whole }
 
 // Neither part can be negative, since both are Money.
 pub data Split { primary: Money, excess: Money }
@@ -23,6 +20,9 @@ pub data Exposure { payroll: Money, expected_loss_rate: LossRate, discount_ratio
 
 pub data Losses { total: Figure<12>, primary: Figure<12>, excess: Figure<12> }
 
+// The largest payroll at the highest rate is under $10 trillion.
+pub const max_line_units: i128 = 10_000_000_000_000_000_000_000_000
+
 // The expected losses are payroll / 100 × the expected loss rate, and the discount ratio is the
 // share of them that's primary.
 pub fn expected_losses(exposure: Exposure) -> Losses {
@@ -31,6 +31,7 @@ pub fn expected_losses(exposure: Exposure) -> Losses {
     == exposure.payroll.units * units_per_cent * exposure.expected_loss_rate.units
   claim result.primary.units * whole == result.total.units * exposure.discount_ratio.units
   claim result.primary.units + result.excess.units == result.total.units
+  claim result.primary.units <= result.total.units <= max_line_units
 
   // Cents times a rate of four places for each $100 has eight places, and the ratio adds four.
   expected = i128(exposure.payroll.units) * exposure.expected_loss_rate.units

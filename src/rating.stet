@@ -1,0 +1,127 @@
+// Works out an employer's mod from its payroll and its claims:
+//
+//     actual primary + W × actual excess + (1 − W) × expected excess + B
+//     ------------------------------------------------------------------
+//                           expected losses + B
+//
+// W is the weighting value for the employer's size, and B is the ballast value.
+import ./figures { exactly, Figure, Money, units_per_cent, whole }
+import ./losses { expected_losses, Exposure, Losses, max_line_units, split }
+import ./plan { Band, band_for, Bands }
+
+// The most that one employer may have. At these sizes no figure can overflow.
+pub const max_payroll_rows = 5_000
+pub const max_claims = 50_000
+
+pub data Rating {
+  expected: Losses,
+  actual: Losses,
+  band: Band,
+  weighted_actual_excess: Figure<16>,
+  weighted_expected_excess: Figure<16>,
+  adjusted_actual: Figure<16>,  // above the line
+  adjusted_expected: Figure<16>,  // below it
+  mod: Figure<2>?,  // none if no losses are expected, as there's nothing to compare with
+}
+
+pub fn rate(exposures: [Exposure], claims: [Money], split_point: Money, bands: Bands) -> Rating {
+  require exposures.size <= max_payroll_rows and claims.size <= max_claims
+  claim never panics
+
+  // The totals are the exact sums of the lines.
+  claim result.expected.total.units == exposures.sum(row => expected_losses(row).total.units)
+  claim result.expected.primary.units == exposures.sum(row => expected_losses(row).primary.units)
+  claim result.expected.primary.units + result.expected.excess.units == result.expected.total.units
+  claim result.actual.total.units == claims.sum(value => value.units) * units_per_cent
+  claim result.actual.primary.units
+    == claims.sum(value => split(value, split_point).primary.units) * units_per_cent
+  claim result.actual.primary.units + result.actual.excess.units == result.actual.total.units
+
+  claim result.band == band_for(bands, result.expected.total)
+  claim follows_formula(result)
+  claim (result.mod is none) == (result.expected.total.units == 0)
+  claim if result.mod is some(mod) {
+    rounds_to(result.adjusted_actual.units, result.adjusted_expected.units, mod.units)
+  }
+
+  expected = total_expected(exposures)
+  actual = total_actual(claims, split_point)
+  band = band_for(bands, expected.total)
+  ballast = exactly(band.ballast).units
+  weighted_actual = actual.excess.units * band.weighting.units
+  weighted_expected = expected.excess.units * (whole - band.weighting.units)
+  above = (actual.primary.units + ballast) * whole + weighted_actual + weighted_expected
+  below = (expected.total.units + ballast) * whole
+  Rating {
+    expected,
+    actual,
+    band,
+    weighted_actual_excess: Figure { units: weighted_actual },
+    weighted_expected_excess: Figure { units: weighted_expected },
+    adjusted_actual: Figure { units: above },
+    adjusted_expected: Figure { units: below },
+    mod: if expected.total.units == 0 { none } else { round_half_up(above, below) },
+  }
+}
+
+fn total_expected(exposures: [Exposure]) -> Losses {
+  require exposures.size <= max_payroll_rows
+  claim never panics
+  claim result.total.units <= max_payroll_rows * max_line_units
+
+  var total: i128 = 0, primary: i128 = 0
+  for done, row in exposures {
+    invariant 0 <= primary <= total <= done * max_line_units
+    invariant total == exposures[..done].sum(each_row => expected_losses(each_row).total.units)
+    invariant primary == exposures[..done].sum(each_row => expected_losses(each_row).primary.units)
+
+    line = expected_losses(row)
+    total += line.total.units
+    primary += line.primary.units
+  }
+
+  losses_of(total, primary)
+}
+
+fn total_actual(claims: [Money], split_point: Money) -> Losses {
+  require claims.size <= max_claims
+  claim never panics
+  claim result.total.units <= max_claims * max_line_units
+
+  total = claims.sum(value => i128(value.units))
+  primary = claims.sum(value => i128(split(value, split_point).primary.units))
+  losses_of(total * units_per_cent, primary * units_per_cent)
+}
+
+fn losses_of(total: i128, primary: i128) -> Losses {
+  Losses {
+    total: Figure { units: total },
+    primary: Figure { units: primary },
+    excess: Figure { units: total - primary },
+  }
+}
+
+// The only place where anything is rounded.
+fn round_half_up(above: i128, below: i128) -> Figure<2> {
+  Figure { units: (200 * above + below) / (2 * below) }
+}
+
+// The formula at the top of this file, with each term at 16 places.
+spec fn follows_formula(rating: Rating) -> Bool {
+  Rating { expected, actual, band, .. } = rating
+  weighting = band.weighting.units
+  ballast = band.ballast.units * 100_000_000_000_000
+  rating.weighted_actual_excess.units == weighting * actual.excess.units
+    and rating.weighted_expected_excess.units == (10_000 - weighting) * expected.excess.units
+    and rating.adjusted_actual.units
+      == actual.primary.units * 10_000
+        + rating.weighted_actual_excess.units
+        + rating.weighted_expected_excess.units
+        + ballast
+    and rating.adjusted_expected.units == expected.total.units * 10_000 + ballast
+}
+
+// Whether above / below is at least half a hundredth under `hundredths`, and less than half over.
+spec fn rounds_to(above: Int, below: Int, hundredths: Int) -> Bool {
+  (2 * hundredths - 1) * below <= 200 * above < (2 * hundredths + 1) * below
+}
