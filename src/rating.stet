@@ -125,3 +125,31 @@ spec fn follows_formula(rating: Rating) -> Bool {
 spec fn rounds_to(above: Int, below: Int, hundredths: Int) -> Bool {
   (2 * hundredths - 1) * below <= 200 * above < (2 * hundredths + 1) * below
 }
+
+// A higher claim never lowers the mod.
+pub proof fn worse_claim_is_never_rewarded(
+  exposures: [Exposure],
+  claims: [Money],
+  revised: [Money],
+  at: Size,
+  split_point: Money,
+  bands: Bands,
+) {
+  require exposures.size <= max_payroll_rows and at < claims.size <= max_claims
+  require revised.size == claims.size and revised[at] >= claims[at]
+  require revised == claims.with_item_at(at, revised[at])
+
+  claim (rate(exposures, revised, split_point, bands).mod?.units else 0)
+    >= (rate(exposures, claims, split_point, bands).mod?.units else 0)
+}
+
+// An employer with no claims never gets a mod above 1.00.
+pub proof fn clean_record_is_never_penalized(
+  exposures: [Exposure],
+  split_point: Money,
+  bands: Bands,
+) {
+  require exposures.size <= max_payroll_rows
+
+  claim if rate(exposures, [], split_point, bands).mod is some(mod) { mod.units <= 100 }
+}
