@@ -28,6 +28,7 @@ fn main() {
   port = settings.port("PORT") else 8080
   http_config = http.Config {
     max_body: 65_536,
+    staff_role: accounts.admin_role,
     accepts_quoted_numbers: true,
     logged_params: ["id"],
   }
