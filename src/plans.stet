@@ -1,12 +1,19 @@
 // The routes for rating plans.
+import error
 import json { Json }
 import server/http { Created, Reply, Request, Response, SignedIn }
 import server/verbs { Verbs }
 import ./figures { Money }
+import ./paging { Page, Wanted }
 import ./plan { Bands }
 import ./state { database, Name, Plan }
 
-pub fn add_routes(edit router: http.Router<Text>) { router.write("POST /plans", create) }
+pub fn add_routes(edit router: http.Router<Text>) {
+  router.write("POST /plans", create)
+  router.read("GET /plans", list)
+  router.read("GET /plans/:id", show)
+  router.write("PATCH /plans/:id", change)
+}
 
 data PlanFields is Json { name: Name, split_point: Money, bands: Bands }
 data PlanReply is Json { id: Text, name: Text, split_point: Money, bands: Bands }
@@ -21,5 +28,35 @@ fn create(caller: SignedIn<Text>, request: Request, fields: PlanFields) -> Respo
     plan = Plan { name: fields.name, split_point: fields.split_point, bands: fields.bands }
     state.plans.insert(id, plan)
     Created(reply(id, plan)).respond()
+  })
+}
+
+fn list(_: SignedIn<Text>, request: Request, wanted: Wanted) -> Page<PlanReply> {
+  database.read(request, state => {
+    paging.reply(state.plans.all().page(wanted.from, wanted.limit, (id, plan) => reply(id, plan)))
+  })
+}
+
+fn show(_: SignedIn<Text>, id: Str) -> PlanReply {
+  reply(id, error.found(database.state().plans.get(id)))
+}
+
+fn change(
+  caller: SignedIn<Text>,
+  request: Request,
+  id: Str,
+  patch: http.Patch<PlanFields>,
+) -> Response {
+  database.write(request, caller, (state, _) => {
+    current = error.found(state.plans.get(id))
+    PlanFields { name, split_point, bands } = patch.applied_to(PlanFields {
+      name: current.name,
+      split_point: current.split_point,
+      bands: current.bands,
+    })
+
+    plan = Plan { ..current, name, split_point, bands }
+    state.plans.put(id, plan)
+    http.json_of(200, reply(id, plan))
   })
 }

@@ -31,3 +31,15 @@ test "a plan with a gap, a tie or a figure out of range is refused" {
     expect admin.post("/plans", `{"name":"2027","split_point":1,"bands":[]}`).status() == 400
   })
 }
+
+test "a change to a plan keeps the fields that it leaves out, and is checked like a new plan" {
+  with_server(() => {
+    admin = log_in("admin")
+    path = "/plans/{scenes.add_plan(admin)}"
+    expect admin.patch(path, `{"split_point":"18500.50"}`).status() == 200
+    expect admin.patch(path, `{"bands":[]}`).status() == 400
+    expect admin.patch("/plans/unknown", "\{}").status() == 404
+    expect admin.get(path).json_at("split_point") == "18500.50"
+    expect admin.get("/plans").int_at("items.0.bands.size") == 2
+  })
+}

@@ -20,3 +20,11 @@ pub fn add_rater(admin: TestClient, name: Str) -> Text {
 pub const sample_plan = `{"name":"2027","split_point":15000,"bands":[`
   + `{"expected_losses_from":0,"weighting":0.05,"ballast":20000},`
   + `{"expected_losses_from":50000,"weighting":0.10,"ballast":25000}]}`
+
+// Adds an employer whose experience period is 2023 to 2025, and returns its path.
+pub fn add_employer(rater: TestClient, name: Str, plan_id: Str) -> Text {
+  body = json.object().put("name", name).put("plan_id", plan_id).put("first_year", 2023).finish()
+  "/employers/{rater.post("/employers", body).text_at("id")}"
+}
+
+pub fn add_plan(rater: TestClient) -> Text { rater.post("/plans", sample_plan).text_at("id") }
