@@ -10,6 +10,7 @@ import server/members
 import server/saved_state
 import ./accounts
 import ./employers
+import ./payroll
 import ./plans
 import ./state { database }
 
@@ -17,6 +18,7 @@ fn add_routes(edit router: http.Router<Text>) {
   accounts.add_routes(edit router)
   plans.add_routes(edit router)
   employers.add_routes(edit router)
+  payroll.add_routes(edit router)
   router.health("/healthz", () => true)
 }
 

@@ -28,3 +28,8 @@ pub fn add_employer(rater: TestClient, name: Str, plan_id: Str) -> Text {
 }
 
 pub fn add_plan(rater: TestClient) -> Text { rater.post("/plans", sample_plan).text_at("id") }
+
+// The body of a payroll row whose expected losses are a hundredth of it, 40% of them primary.
+pub fn payroll_of(dollars: Int) -> Text {
+  "\{\"payroll\":{dollars},\"expected_loss_rate\":1,\"discount_ratio\":0.4}"
+}

@@ -2,7 +2,9 @@
 import server/saved_state { Tx }
 import server/store
 import ./figures { Money }
+import ./losses { Exposure }
 import ./plan { Bands }
+import ./rating { max_payroll_rows }
 
 pub type Name = Text
   where not it.is_blank() and it.char_count() <= 200, "must be 1 to 200 characters"
@@ -17,6 +19,8 @@ pub data Employer { name: Name, plan_id: Text, first_year: Year }
 pub type State {
   pub plans: store.Table<Text, Plan> = store.Table(),
   pub employers: store.Table<Text, Employer> = store.Table(),
+  // by employer, year and class code
+  pub payroll: store.Table<(Text, Int, Text), Exposure> = store.Table(),
 }
 
 pub State is store.Tables
@@ -28,7 +32,7 @@ pub State is saved_state.Stored {
 
   fn rules(before: State, after: State, edit tx: Tx) {
     // A new table won't compile until it's listed here.
-    State { plans, employers } = after
+    State { plans, employers, payroll } = after
 
     nothing_removed = plans.all_changes(before.plans, (_, _, new) => new is not none)
       and employers.all_changes(before.employers, (_, _, new) => new is not none)
@@ -36,5 +40,18 @@ pub State is saved_state.Stored {
 
     plan_exists = employers.all_new_values(before.employers, it => it.plan_id, id => plans.has(id))
     tx.guard_rule("an employer's plan exists", plan_exists)
+
+    employer_exists = payroll.all_changes(before.payroll, ((id, _, _), _, _) => employers.has(id))
+    tx.guard_rule("a payroll row's employer exists", employer_exists)
+
+    payroll_fits = payroll.all_changes(
+      before.payroll,
+      ((id, _, _), _, _) => payroll.count_under(id) <= max_payroll_rows,
+    )
+    tx.guard_rule(
+      "an employer's payroll is limited",
+      payroll_fits,
+      message: "An employer can have at most 5,000 payroll rows.",
+    )
   }
 }

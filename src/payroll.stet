@@ -1,0 +1,77 @@
+// The routes for an employer's payroll. There's one row for each year and class code, so a row
+// that's entered twice isn't counted twice.
+import error
+import json { Json }
+import server/http { Request, Response, SignedIn }
+import server/verbs { Verbs }
+import ./figures { LossRate, Money, Ratio }
+import ./losses { Exposure }
+import ./paging { Page, Wanted }
+import ./state { database, Year }
+
+pub fn add_routes(edit router: http.Router<Text>) {
+  router.read("GET /employers/:id/payroll", list)
+  router.write("PUT /employers/:id/payroll/:year/:class_code", put)
+  router.write("DELETE /employers/:id/payroll/:year/:class_code", remove)
+}
+
+// It's text, since many codes begin with a zero.
+type ClassCode = Text where 1 <= it.size <= 10 and it.bytes.all(b => b.is_digit() or b.is_letter())
+
+data RowFields is Json { payroll: Money, expected_loss_rate: LossRate, discount_ratio: Ratio }
+
+data RowReply is Json {
+  year: Int,
+  class_code: Text,
+  payroll: Money,
+  expected_loss_rate: LossRate,
+  discount_ratio: Ratio,
+}
+
+fn reply(year: Int, class_code: Str, exposure: Exposure) -> RowReply {
+  Exposure { payroll, expected_loss_rate, discount_ratio } = exposure
+  RowReply { year, class_code, payroll, expected_loss_rate, discount_ratio }
+}
+
+fn list(_: SignedIn<Text>, request: Request, id: Str, wanted: Wanted) -> Page<RowReply> {
+  database.read(request, state => {
+    _ = error.found(state.employers.get(id))
+    rows = state.payroll.all().under(id)
+    paging.reply(
+      rows.page(wanted.from, wanted.limit, ((_, year, code), row) => reply(year, code, row))
+    )
+  })
+}
+
+fn put(
+  caller: SignedIn<Text>,
+  request: Request,
+  id: Str,
+  year: Year,
+  class_code: ClassCode,
+  fields: RowFields,
+) -> Response {
+  RowFields { payroll, expected_loss_rate, discount_ratio } = fields
+  exposure = Exposure { payroll, expected_loss_rate, discount_ratio }
+  code = class_code.upper_ascii()
+  database.write(request, caller, (state, _) => {
+    _ = error.found(state.employers.get(id))
+    state.payroll.put((id, year, code), exposure)
+    http.json_of(200, reply(year, code, exposure))
+  })
+}
+
+fn remove(
+  caller: SignedIn<Text>,
+  request: Request,
+  id: Str,
+  year: Year,
+  class_code: ClassCode,
+) -> Response {
+  code = class_code.upper_ascii()
+  database.write(request, caller, (state, _) => {
+    _ = error.found(state.payroll.get((id, year, code)))
+    state.payroll.remove((id, year, code))
+    http.empty(204)
+  })
+}

@@ -1,0 +1,45 @@
+// These tests break each rule in `State.rules` on purpose. The routes never do, so nothing else
+// would notice if a rule were weakened or removed.
+import ./plan { Band }
+
+const exposure = Exposure { payroll: 1_000, expected_loss_rate: 1, discount_ratio: 0.4 }
+
+fn sample_state() -> State {
+  var state = State {}
+  bands: Bands = [Band { expected_losses_from: 0, weighting: 0.1, ballast: 1_000 }]
+  state.plans.insert("plan", Plan { name: "2027", split_point: 15_000, bands })
+  state.employers.insert("acme", Employer { name: "Acme", plan_id: "plan", first_year: 2023 })
+  state.payroll.insert(("acme", 2023, "0"), exposure)
+  state
+}
+
+// Returns the name or the message of the rule that this edit breaks.
+fn broken_by(make_edit: fn(edit State)) -> Text? {
+  before = sample_state()
+  var after = copy before, tx = saved_state.fake_tx("ann", Moment.epoch())
+  make_edit(edit after)
+  saved_state.run_rules(before, after, edit tx)
+  tx.broken_rule.map(rule => "{rule.text()}")
+}
+
+test "no row is left pointing at nothing" {
+  expect broken_by(state => state.plans.remove("plan")) == "plans and employers are never removed"
+  expect broken_by(state => state.employers.remove("acme"))
+    == "plans and employers are never removed"
+  expect broken_by(state => {
+    state.employers.insert("bolt", Employer { name: "Bolt", plan_id: "unknown", first_year: 2023 })
+  }) == "an employer's plan exists"
+
+  expect broken_by(state => state.payroll.insert(("unknown", 2023, "0"), exposure))
+    == "a payroll row's employer exists"
+}
+
+fn fill_payroll(edit state: State, rows: Int) {
+  for code in 1..rows { state.payroll.insert(("acme", 2023, "{code}"), exposure) }
+}
+
+test "an employer has at most 5,000 payroll rows" {
+  expect broken_by(state => fill_payroll(edit state, 5_000)) is none
+  expect broken_by(state => fill_payroll(edit state, 5_001))
+    == "An employer can have at most 5,000 payroll rows."
+}
