@@ -9,6 +9,8 @@ import server/http
 import server/members
 import server/saved_state
 import ./accounts
+import ./carriers
+import ./claims
 import ./employers
 import ./payroll
 import ./plans
@@ -19,6 +21,8 @@ fn add_routes(edit router: http.Router<Text>) {
   plans.add_routes(edit router)
   employers.add_routes(edit router)
   payroll.add_routes(edit router)
+  carriers.add_routes(edit router)
+  claims.add_routes(edit router)
   router.health("/healthz", () => true)
 }
 

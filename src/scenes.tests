@@ -33,3 +33,36 @@ pub fn add_plan(rater: TestClient) -> Text { rater.post("/plans", sample_plan).t
 pub fn payroll_of(dollars: Int) -> Text {
   "\{\"payroll\":{dollars},\"expected_loss_rate\":1,\"discount_ratio\":0.4}"
 }
+
+pub fn add_carrier(admin: TestClient, name: Str) -> Text {
+  admin.post("/carriers", json.object().put("name", name).finish()).text_at("id")
+}
+
+pub fn claim_of(carrier_id: Str, number: Str, dollars: Int, year: Int = 2024) -> Text {
+  json.object()
+    .put("carrier_id", carrier_id)
+    .put("number", number)
+    .put("year", year)
+    .put("reported_value", dollars)
+    .finish()
+}
+
+// An office with one plan, one carrier and one employer, who has no payroll or claims yet.
+pub data Office { admin: TestClient, plan_id: Text, carrier_id: Text, acme: Text }
+
+pub fn open_office() -> Office {
+  admin = log_in("admin")
+  plan_id = add_plan(admin)
+  Office {
+    admin,
+    plan_id,
+    carrier_id: add_carrier(admin, "Mutual"),
+    acme: add_employer(admin, "Acme", plan_id),
+  }
+}
+
+// Gives Acme a claim, and returns its path.
+pub fn Office.add_claim(self, number: Str, dollars: Int, year: Int = 2024) -> Text {
+  created = @admin.post("{@acme}/claims", claim_of(@carrier_id, number, dollars, year))
+  "{@acme}/claims/{created.text_at("id")}"
+}

@@ -4,12 +4,18 @@ import ./plan { Band }
 
 const exposure = Exposure { payroll: 1_000, expected_loss_rate: 1, discount_ratio: 0.4 }
 
+fn claim_of(carrier_id: Str, number: Int) -> Claim {
+  Claim { carrier_id, number: "WC-{number}", year: 2023, reported_value: 500 }
+}
+
 fn sample_state() -> State {
   var state = State {}
   bands: Bands = [Band { expected_losses_from: 0, weighting: 0.1, ballast: 1_000 }]
   state.plans.insert("plan", Plan { name: "2027", split_point: 15_000, bands })
   state.employers.insert("acme", Employer { name: "Acme", plan_id: "plan", first_year: 2023 })
   state.payroll.insert(("acme", 2023, "0"), exposure)
+  state.carriers.insert("mutual", Carrier { name: "Mutual" })
+  state.claims.insert(("acme", "0"), claim_of("mutual", 0))
   state
 }
 
@@ -23,15 +29,22 @@ fn broken_by(make_edit: fn(edit State)) -> Text? {
 }
 
 test "no row is left pointing at nothing" {
-  expect broken_by(state => state.plans.remove("plan")) == "plans and employers are never removed"
+  expect broken_by(state => state.plans.remove("plan"))
+    == "plans, employers and carriers are never removed"
   expect broken_by(state => state.employers.remove("acme"))
-    == "plans and employers are never removed"
+    == "plans, employers and carriers are never removed"
   expect broken_by(state => {
     state.employers.insert("bolt", Employer { name: "Bolt", plan_id: "unknown", first_year: 2023 })
   }) == "an employer's plan exists"
 
   expect broken_by(state => state.payroll.insert(("unknown", 2023, "0"), exposure))
-    == "a payroll row's employer exists"
+    == "a row's employer exists"
+  expect broken_by(state => state.claims.insert(("unknown", "1"), claim_of("mutual", 1)))
+    == "a row's employer exists"
+  expect broken_by(state => state.claims.insert(("acme", "1"), claim_of("unknown", 1)))
+    == "a claim's carrier exists"
+  expect broken_by(state => state.carriers.remove("mutual"))
+    == "plans, employers and carriers are never removed"
 }
 
 fn fill_payroll(edit state: State, rows: Int) {
@@ -42,4 +55,17 @@ test "an employer has at most 5,000 payroll rows" {
   expect broken_by(state => fill_payroll(edit state, 5_000)) is none
   expect broken_by(state => fill_payroll(edit state, 5_001))
     == "An employer can have at most 5,000 payroll rows."
+}
+
+fn fill_claims(edit state: State, rows: Int) {
+  for number in 1..rows {
+    state.claims.insert(("acme", "{number}"), claim_of("mutual", number))
+  }
+}
+
+test "an employer has at most 50,000 claims" {
+  set_time_limit(120s)
+  expect broken_by(state => fill_claims(edit state, 50_000)) is none
+  expect broken_by(state => fill_claims(edit state, 50_001))
+    == "An employer can have at most 50,000 claims."
 }

@@ -1,0 +1,87 @@
+// The routes by which raters enter and correct an employer's claims.
+import error
+import json { Json }
+import server/http { Created, Reply, Request, Response, SignedIn }
+import server/verbs { Verbs }
+import ./figures { Money }
+import ./paging { Page, Wanted }
+import ./state { Claim, ClaimNumber, database, State, Year }
+
+pub fn add_routes(edit router: http.Router<Text>) {
+  router.read("GET /employers/:id/claims", list)
+  router.write("POST /employers/:id/claims", create)
+  router.write("PATCH /employers/:id/claims/:claim_id", change)
+  router.write("DELETE /employers/:id/claims/:claim_id", remove)
+}
+
+data ClaimFields is Json {
+  carrier_id: Text,
+  number: ClaimNumber,
+  year: Year,
+  reported_value: Money,
+}
+
+data ClaimReply is Json {
+  id: Text,
+  carrier_id: Text,
+  number: Text,
+  year: Int,
+  reported_value: Money,
+}
+
+fn reply(id: Str, row: Claim) -> ClaimReply {
+  Claim { carrier_id, number, year, reported_value } = row
+  ClaimReply { id, carrier_id, number, year, reported_value }
+}
+
+fn save(edit state: State, employer_id: Str, id: Str, fields: ClaimFields) -> ClaimReply {
+  ClaimFields { carrier_id, number, year, reported_value } = fields
+  row = Claim { carrier_id, number, year, reported_value }
+  _ = error.found(state.employers.get(employer_id))
+  _ = error.check_field("carrier_id", state.carriers.get(carrier_id), "isn't a carrier")
+  if state.claims.has_conflict((employer_id, id), row) {
+    fail error.conflict("this carrier already has a claim with that number", code: "number_taken")
+  }
+
+  state.claims.put((employer_id, id), row)
+  reply(id, row)
+}
+
+fn list(_: SignedIn<Text>, request: Request, id: Str, wanted: Wanted) -> Page<ClaimReply> {
+  database.read(request, state => {
+    _ = error.found(state.employers.get(id))
+    rows = state.claims.all().under(id)
+    paging.reply(rows.page(wanted.from, wanted.limit, ((_, claim_id), row) => reply(claim_id, row)))
+  })
+}
+
+fn create(caller: SignedIn<Text>, request: Request, id: Str, fields: ClaimFields) -> Response {
+  database.write(request, caller, (state, tx) => {
+    Created(save(edit state, id, tx.new_id(), fields)).respond()
+  })
+}
+
+// Only the fields that are sent change, so correcting a claim's year doesn't undo a revision that
+// the rater hasn't seen.
+fn change(
+  caller: SignedIn<Text>,
+  request: Request,
+  id: Str,
+  claim_id: Str,
+  patch: http.Patch<ClaimFields>,
+) -> Response {
+  database.write(request, caller, (state, _) => {
+    Claim { carrier_id, number, year, reported_value } =
+      error.found(state.claims.get((id, claim_id)))
+    fields = patch.applied_to(ClaimFields { carrier_id, number, year, reported_value })
+    http.json_of(200, save(edit state, id, claim_id, fields))
+  })
+}
+
+fn remove(caller: SignedIn<Text>, request: Request, id: Str, claim_id: Str) -> Response {
+  database.write(request, caller, (state, _) => {
+    _ = error.found(state.claims.get((id, claim_id)))
+    state.claims.remove((id, claim_id))
+    http.empty(204)
+  })
+}
