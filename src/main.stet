@@ -15,6 +15,7 @@ import ./employers
 import ./payroll
 import ./plans
 import ./state { database }
+import ./worksheets
 
 fn add_routes(edit router: http.Router<Text>) {
   accounts.add_routes(edit router)
@@ -23,6 +24,7 @@ fn add_routes(edit router: http.Router<Text>) {
   payroll.add_routes(edit router)
   carriers.add_routes(edit router)
   claims.add_routes(edit router)
+  worksheets.add_routes(edit router)
   router.health("/healthz", () => true)
 }
 

@@ -1,6 +1,6 @@
 // Helpers for the tests that run the real server on a simulated network, disk and clock.
 import json
-import server/scenarios { TestClient, anonymous, as_user }
+import server/scenarios { Reply, TestClient, anonymous, as_user }
 import ./main
 
 pub fn with_server(scene: fn()) {
@@ -66,3 +66,15 @@ pub fn Office.add_claim(self, number: Str, dollars: Int, year: Int = 2024) -> Te
   created = @admin.post("{@acme}/claims", claim_of(@carrier_id, number, dollars, year))
   "{@acme}/claims/{created.text_at("id")}"
 }
+
+// Gives Acme a mod of exactly 1.045 before rounding, and returns its largest claim's path.
+pub fn Office.enter_sample(self) -> Text {
+  _ = @admin.put("{@acme}/payroll/2023/0042", payroll_of(2_500_000))
+  _ = @admin.put("{@acme}/payroll/2025/8810", payroll_of(5_000_000))
+  largest = @add_claim("WC-3", 65_000, year: 2025)
+  _ = @add_claim("WC-1", 4_000, year: 2023)
+  _ = @add_claim("WC-2", 15_000)
+  largest
+}
+
+pub fn Office.worksheet(self) -> Reply { @admin.get("{@acme}/worksheet") }
