@@ -43,7 +43,7 @@ fn save(edit state: State, employer_id: Str, id: Str, fields: ClaimFields) -> Cl
     fail error.conflict("this carrier already has a claim with that number", code: "number_taken")
   }
 
-  state.claims.put((employer_id, id), row)
+  state.save_claim(employer_id, id, row)
   reply(id, row)
 }
 
@@ -82,6 +82,7 @@ fn remove(caller: SignedIn<Text>, request: Request, id: Str, claim_id: Str) -> R
   database.write(request, caller, (state, _) => {
     _ = error.found(state.claims.get((id, claim_id)))
     state.claims.remove((id, claim_id))
+    state.mark_changed(id)
     http.empty(204)
   })
 }

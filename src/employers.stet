@@ -67,7 +67,10 @@ fn change(
 
     check_plan(state, plan_id)
     employer = Employer { ..current, name, plan_id, first_year }
-    state.employers.put(id, employer)
+    if employer != current {
+      state.employers.put(id, Employer { ..employer, revision: current.revision + 1 })
+    }
+
     http.json_of(200, reply(id, employer))
   })
 }

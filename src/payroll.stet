@@ -56,7 +56,11 @@ fn put(
   code = class_code.upper_ascii()
   database.write(request, caller, (state, _) => {
     _ = error.found(state.employers.get(id))
-    state.payroll.put((id, year, code), exposure)
+    if state.payroll.get((id, year, code)) != exposure {
+      state.payroll.put((id, year, code), exposure)
+      state.mark_changed(id)
+    }
+
     http.json_of(200, reply(year, code, exposure))
   })
 }
@@ -72,6 +76,7 @@ fn remove(
   database.write(request, caller, (state, _) => {
     _ = error.found(state.payroll.get((id, year, code)))
     state.payroll.remove((id, year, code))
+    state.mark_changed(id)
     http.empty(204)
   })
 }

@@ -56,7 +56,10 @@ fn change(
     })
 
     plan = Plan { ..current, name, split_point, bands }
-    state.plans.put(id, plan)
+    if plan != current {
+      state.plans.put(id, Plan { ..plan, revision: current.revision + 1 })
+    }
+
     http.json_of(200, reply(id, plan))
   })
 }

@@ -1,4 +1,5 @@
 // The stored data, and the rules that every change to it has to follow.
+import json { Json }
 import server/saved_state { Tx }
 import server/store
 import ./figures { Money }
@@ -9,12 +10,14 @@ import ./rating { max_claims, max_payroll_rows }
 pub type Name = Text
   where not it.is_blank() and it.char_count() <= 200, "must be 1 to 200 characters"
 
-pub data Plan { name: Name, split_point: Money, bands: Bands }
+// `revision` rises with each change to the plan.
+pub data Plan { name: Name, split_point: Money, bands: Bands, revision: Int = 1 }
 
 pub type Year = Int where 1900 <= it <= 9997
 
-// Its experience period is the three policy years that begin with `first_year`.
-pub data Employer { name: Name, plan_id: Text, first_year: Year }
+// Its experience period is the three policy years that begin with `first_year`. `revision` rises
+// with each change to the employer, its payroll or its claims.
+pub data Employer { name: Name, plan_id: Text, first_year: Year, revision: Int = 1 }
 
 pub data Carrier { name: Name }
 
@@ -47,6 +50,36 @@ pub State is store.Tables
 
 pub const database = saved_state.Database<State>.new()
 
+// Two States that give an employer the same Version give it the same worksheet. The rules below see
+// to that.
+pub data Version { employer: Int, plan: Int }
+pub Version is Json
+
+pub fn State.version_of(self, employer_id: Str) -> Version? {
+  employer = try @employers.get(employer_id)
+  plan = @plans.get(employer.plan_id) else panic("an employer's plan exists")
+  Version { employer: employer.revision, plan: plan.revision }
+}
+
+// Call this in each change to an employer's payroll or claims.
+pub fn State.mark_changed(edit self, employer_id: Str) {
+  is_found = @employers.update(employer_id, employer => { employer.revision += 1 })
+  if not is_found { panic("a row's employer exists") }
+}
+
+// Saving a claim just as it was changes nothing, so its employer's worksheet is kept.
+pub fn State.save_claim(edit self, employer_id: Str, id: Str, row: Claim) {
+  if @claims.get((employer_id, id)) == row { return }
+  @claims.put((employer_id, id), row)
+  @mark_changed(employer_id)
+}
+
+fn revision_rose(before: State, after: State, employer_id: Str) -> Bool {
+  now = after.employers.get(employer_id) else return false
+  was = before.employers.get(employer_id) else return true
+  was.revision < now.revision
+}
+
 pub State is saved_state.Stored {
   keeps_members = true
 
@@ -54,17 +87,36 @@ pub State is saved_state.Stored {
     // A new table won't compile until it's listed here.
     State { plans, employers, payroll, carriers, claims } = after
 
-    nothing_removed = plans.all_changes(before.plans, (_, _, new) => new is not none)
-      and employers.all_changes(before.employers, (_, _, new) => new is not none)
-      and carriers.all_changes(before.carriers, (_, _, new) => new is not none)
-    tx.guard_rule("plans, employers and carriers are never removed", nothing_removed)
+    // These three are what keeps a cached worksheet from going stale, so they're proved for every
+    // route. A table that worksheets come to read needs a line here.
+    employers_revised = employers.all_changes(
+      before.employers,
+      (id, _, _) => revision_rose(before, after, id),
+    )
+      and payroll.all_changes(
+        before.payroll,
+        ((id, _, _), _, _) => revision_rose(before, after, id),
+      )
+      and claims.all_changes(before.claims, ((id, _), _, _) => revision_rose(before, after, id))
+    kept_employers_revised =
+      tx.keeps_rule("a change to an employer's figures raises its revision", employers_revised)
+    proved require kept_employers_revised
+
+    plans_revised = plans.all_changes(before.plans, (_, was, now) => match (was, now) {
+      (_, none) => false
+      (none, _) => true
+      (some(old_plan), some(new_plan)) => old_plan.revision < new_plan.revision
+    })
+
+    kept_plans_revised = tx.keeps_rule("a change to a plan raises its revision", plans_revised)
+    proved require kept_plans_revised
+
+    carriers_fixed = carriers.all_old_rows(before.carriers, _ => false)
+    kept_carriers_fixed = tx.keeps_rule("a carrier never changes", carriers_fixed)
+    proved require kept_carriers_fixed
 
     plan_exists = employers.all_new_values(before.employers, it => it.plan_id, id => plans.has(id))
     tx.guard_rule("an employer's plan exists", plan_exists)
-
-    employer_exists = payroll.all_changes(before.payroll, ((id, _, _), _, _) => employers.has(id))
-      and claims.all_changes(before.claims, ((id, _), _, _) => employers.has(id))
-    tx.guard_rule("a row's employer exists", employer_exists)
 
     carrier_exists =
       claims.all_new_values(before.claims, it => it.carrier_id, id => carriers.has(id))

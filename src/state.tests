@@ -28,27 +28,46 @@ fn broken_by(make_edit: fn(edit State)) -> Text? {
   tx.broken_rule.map(rule => "{rule.text()}")
 }
 
+const unrevised = "a change to an employer's figures raises its revision"
+
+test "a figure can't change unless its worksheet's version does" {
+  expect broken_by(state => state.claims.remove(("acme", "0"))) == unrevised
+  expect broken_by(state => state.claims.insert(("acme", "1"), claim_of("mutual", 1))) == unrevised
+  expect broken_by(state => {
+    _ = state.claims.update(("acme", "0"), it => { it.reported_value = 1 })
+  }) == unrevised
+
+  expect broken_by(state => state.payroll.remove(("acme", 2023, "0"))) == unrevised
+  expect broken_by(state => {
+    _ = state.employers.update("acme", it => { it.first_year = 2024 })
+  }) == unrevised
+
+  expect broken_by(state => {
+    _ = state.plans.update("plan", it => { it.split_point = 1 })
+  }) == "a change to a plan raises its revision"
+
+  expect broken_by(state => state.carriers.put("mutual", Carrier { name: "Other" }))
+    == "a carrier never changes"
+  expect broken_by(state => state.save_claim("acme", "1", claim_of("mutual", 1))) is none
+}
+
 test "no row is left pointing at nothing" {
-  expect broken_by(state => state.plans.remove("plan"))
-    == "plans, employers and carriers are never removed"
-  expect broken_by(state => state.employers.remove("acme"))
-    == "plans, employers and carriers are never removed"
+  expect broken_by(state => state.plans.remove("plan")) == "a change to a plan raises its revision"
+  expect broken_by(state => state.employers.remove("acme")) == unrevised
+  expect broken_by(state => state.carriers.remove("mutual")) == "a carrier never changes"
+  expect broken_by(state => state.payroll.insert(("unknown", 2023, "0"), exposure)) == unrevised
+  expect broken_by(state => state.claims.insert(("unknown", "1"), claim_of("mutual", 1)))
+    == unrevised
+  expect broken_by(state => state.save_claim("acme", "1", claim_of("unknown", 1)))
+    == "a claim's carrier exists"
   expect broken_by(state => {
     state.employers.insert("bolt", Employer { name: "Bolt", plan_id: "unknown", first_year: 2023 })
   }) == "an employer's plan exists"
-
-  expect broken_by(state => state.payroll.insert(("unknown", 2023, "0"), exposure))
-    == "a row's employer exists"
-  expect broken_by(state => state.claims.insert(("unknown", "1"), claim_of("mutual", 1)))
-    == "a row's employer exists"
-  expect broken_by(state => state.claims.insert(("acme", "1"), claim_of("unknown", 1)))
-    == "a claim's carrier exists"
-  expect broken_by(state => state.carriers.remove("mutual"))
-    == "plans, employers and carriers are never removed"
 }
 
 fn fill_payroll(edit state: State, rows: Int) {
   for code in 1..rows { state.payroll.insert(("acme", 2023, "{code}"), exposure) }
+  state.mark_changed("acme")
 }
 
 test "an employer has at most 5,000 payroll rows" {
@@ -61,6 +80,8 @@ fn fill_claims(edit state: State, rows: Int) {
   for number in 1..rows {
     state.claims.insert(("acme", "{number}"), claim_of("mutual", number))
   }
+
+  state.mark_changed("acme")
 }
 
 test "an employer has at most 50,000 claims" {

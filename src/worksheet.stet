@@ -4,7 +4,7 @@ import json { Json }
 import ./figures { Money }
 import ./losses { expected_losses, Exposure, split }
 import ./rating
-import ./state { Claim, State }
+import ./state { Claim, State, Version }
 
 pub data PayrollLine is Json {
   year: Int,
@@ -43,6 +43,8 @@ pub data Totals is Json {
 }
 
 pub data Worksheet {
+  version: Version,
+  computed_at: Moment,
   employer: Text,
   plan: Text,
   first_year: Int,
@@ -59,7 +61,7 @@ pub data Worksheet {
 pub Worksheet is Json { writes_null = true }
 
 // Reads all of the employer's payroll rows and claims.
-pub fn compute(state: State, employer_id: Str) -> Worksheet {
+pub fn compute(state: State, employer_id: Str, now: Moment) -> Worksheet {
   employer = state.employers.get(employer_id) else panic("the caller has found this employer")
   plan = state.plans.get(employer.plan_id) else panic("an employer's plan exists")
   (first_year, last_year) = (employer.first_year, employer.first_year + 2)
@@ -82,6 +84,8 @@ pub fn compute(state: State, employer_id: Str) -> Worksheet {
   claims.sort_by(line => line.year)
   rated = rating.rate(exposures, values, plan.split_point, plan.bands)
   Worksheet {
+    version: Version { employer: employer.revision, plan: plan.revision },
+    computed_at: now,
     employer: employer.name,
     plan: plan.name,
     first_year,

@@ -1,5 +1,6 @@
 // The routes that show an employer's worksheet.
 import error
+import server/cached
 import server/http { Request, SignedIn }
 import server/verbs { Verbs }
 import ./state { database }
@@ -9,9 +10,16 @@ pub fn add_routes(edit router: http.Router<Text>) {
   router.read("GET /employers/:id/worksheet", show)
 }
 
-fn show(_: SignedIn<Text>, request: Request, id: Str) -> Worksheet {
-  database.read(request, state => {
-    _ = error.found(state.employers.get(id))
-    worksheet.compute(state, id)
+fn show(_: SignedIn<Text>, request: Request, id: Str) -> Worksheet { current(request, id) }
+
+// An entry is kept under the version of the State that it was computed from, and looked up by the
+// version that's saved now. So a change has nothing to forget, and a slow computation that ends
+// after a revision can't put the old figures back.
+fn current(request: Request, employer_id: Str) -> Worksheet {
+  state = database.state()
+  version = error.found(state.version_of(employer_id))
+  cached.any_answer("worksheets", forever, (Text(employer_id), version), () => {
+    now = Clock.now()
+    request.compute(() => worksheet.compute(state, employer_id, now))
   })
 }

@@ -1,5 +1,6 @@
-import server/scenarios
-import ./scenes { add_employer, claim_of, Office, open_office, payroll_of, with_server }
+import json
+import server/scenarios { day, wait }
+import ./scenes { add_employer, add_plan, claim_of, Office, open_office, payroll_of, with_server }
 
 with scenarios
 
@@ -58,5 +59,49 @@ test "an employer without payroll has a worksheet but no mod" {
     _ = office.add_claim("WC-1", 4_000)
     expect office.worksheet().json_at("mod") == "null"
     expect office.admin.get("/employers/unknown/worksheet").status() == 404
+  })
+}
+
+test "a worksheet is kept while nothing behind it changes" {
+  with_server(() => {
+    office = open_office()
+    Office { admin, plan_id, carrier_id, acme } = office
+    largest = office.enter_sample()
+    first = office.worksheet()
+
+    wait(day)
+    bolt = add_employer(admin, "Bolt", plan_id)
+    expect admin.post("{bolt}/claims", claim_of(carrier_id, "B-1", 9_000)).status() == 201
+    expect admin.get("{bolt}/worksheet").text_at("employer") == "Bolt"
+    expect admin.patch("/plans/{add_plan(admin)}", `{"split_point":1}`).status() == 200
+
+    // These save what's already there.
+    expect admin.patch(largest, `{"reported_value":65000}`).status() == 200
+    expect admin.put("{acme}/payroll/2023/0042", payroll_of(2_500_000)).status() == 200
+    expect admin.patch(acme, `{"name":"Acme"}`).status() == 200
+    expect admin.patch("/plans/{plan_id}", `{"split_point":15000}`).status() == 200
+    expect office.worksheet().body == first.body  // It has the time when it was computed.
+  })
+}
+
+test "each kind of change shows in the next worksheet" {
+  with_server(() => {
+    office = open_office()
+    Office { admin, plan_id, carrier_id, acme } = office
+    largest = office.enter_sample()
+    other_plan = json.object().put("plan_id", add_plan(admin)).finish()
+    expect office.worksheet().text_at("mod") == "1.05"
+    for (method, path, body, mod) in [
+      ("PATCH", "{largest}", `{"reported_value":64999.99}`, "1.04"),
+      ("POST", "{acme}/claims", claim_of(carrier_id, "WC-4", 10_000), "1.14"),
+      ("DELETE", "{largest}", "", "0.95"),
+      ("PATCH", "/plans/{plan_id}", `{"split_point":5000}`, "0.81"),
+      ("PATCH", "{acme}", other_plan, "0.95"),
+      ("PUT", "{acme}/payroll/2024/8810", payroll_of(2_500_000), "0.86"),
+      ("DELETE", "{acme}/payroll/2025/8810", "", "1.08"),
+    ] {
+      expect admin.call(method, path, body).status() < 300
+      expect office.worksheet().text_at("mod") == mod
+    }
   })
 }
