@@ -1,6 +1,11 @@
-// The routes for carriers, which the admin sets up.
+// The routes for carriers and their scripts' API keys. A key outlasts the account that made it, so
+// only the admin manages them.
+import error
 import json { Json }
+import server/account
+import server/api_keys
 import server/http { Created, Reply, Request, Response, SignedIn, Staff }
+import server/members
 import server/verbs { Verbs }
 import ./paging { Page, Wanted }
 import ./state { Carrier, database, Name }
@@ -8,6 +13,9 @@ import ./state { Carrier, database, Name }
 pub fn add_routes(edit router: http.Router<Text>) {
   router.write("POST /carriers", create)
   router.read("GET /carriers", list)
+  router.read("GET /carriers/:id/keys", list_keys)
+  router.write("DELETE /carriers/:id/keys/:key_id", revoke_key)
+  router.with(members.slow, group => group.write("POST /carriers/:id/keys", create_key))
 }
 
 data NewCarrier is Json { name: Name }
@@ -28,5 +36,37 @@ fn list(_: SignedIn<Text>, request: Request, wanted: Wanted) -> Page<CarrierRepl
       id,
       name: it.name,
     }))
+  })
+}
+
+// It needs the admin's password, so that a stolen session can't make a key.
+data NewKey is Json { label: Name, password: account.Password }
+
+// The reply has the key's text as "key", and that's the only time it's shown.
+fn create_key(admin: Staff<Text>, request: Request, id: Str, new: NewKey) -> Response {
+  _ = error.found(database.state().carriers.get(id))  // A carrier is never removed.
+  api_keys.create(
+    request,
+    http.caller_of_staff(admin),
+    new.password,
+    new.label,
+    database,
+    password_grace: 0s,
+    rights: :team(id),
+    respond: (_, _, key) => Created(key).respond(),
+  )
+}
+
+data Keys is Json { items: List<api_keys.Key> }
+
+fn list_keys(_: Staff<Text>, id: Str) -> Keys {
+  _ = error.found(database.state().carriers.get(id))
+  Keys { items: api_keys.list(database.members(), :team(id)) }
+}
+
+fn revoke_key(admin: Staff<Text>, request: Request, id: Str, key_id: Str) -> Response {
+  database.write(request, admin, (_, tx) => {
+    api_keys.revoke(edit tx, :team(id), key_id)
+    http.empty(204)
   })
 }

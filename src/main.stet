@@ -14,6 +14,7 @@ import ./claims
 import ./employers
 import ./payroll
 import ./plans
+import ./revisions
 import ./state { database }
 import ./worksheets
 
@@ -24,6 +25,7 @@ fn add_routes(edit router: http.Router<Text>) {
   payroll.add_routes(edit router)
   carriers.add_routes(edit router)
   claims.add_routes(edit router)
+  revisions.add_routes(edit router)
   worksheets.add_routes(edit router)
   router.health("/healthz", () => true)
 }

@@ -78,3 +78,20 @@ pub fn Office.enter_sample(self) -> Text {
 }
 
 pub fn Office.worksheet(self) -> Reply { @admin.get("{@acme}/worksheet") }
+
+pub fn add_key(admin: TestClient, carrier_id: Str) -> Reply {
+  admin.post("/carriers/{carrier_id}/keys", `{"label":"nightly","password":"admin password"}`)
+}
+
+pub fn script_with(key: Reply) -> TestClient {
+  as_user("script").with_header("authorization", "Bearer {key.text_at("key")}")
+}
+
+pub fn Office.script(self) -> TestClient { script_with(add_key(@admin, @carrier_id)) }
+
+pub fn revise(script: TestClient, number: Str, dollars: Int) -> Reply {
+  script.post(
+    "/revisions",
+    json.object().put("number", number).put("reported_value", dollars).finish(),
+  )
+}

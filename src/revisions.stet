@@ -1,0 +1,48 @@
+// The route by which a carrier's script reports a claim's revised value. It's the only one that
+// takes an API key, and it takes nothing else.
+import error
+import json { Json }
+import server/api_keys
+import server/http { Request, Response, SignedIn }
+import server/verbs { Verbs }
+import ./figures { Money }
+import ./state { Claim, ClaimNumber, database, State }
+
+pub fn add_routes(edit router: http.Router<Text>) {
+  router.with(http.Options { caller_kinds: ["team_key"] }, group => {
+    group.write("POST /revisions", report)
+  })
+}
+
+data Revision is Json { number: ClaimNumber, reported_value: Money }
+
+fn report(script: SignedIn<Text>, request: Request, revision: Revision) -> Response {
+  database.write(request, script, (state, tx) => {
+    carrier_id = api_keys.team_of(tx.members, script) else fail error.forbidden()
+    if not revise(edit state, carrier_id, revision) {
+      fail error.not_found("you have no claim with that number")
+    }
+
+    http.json_of(200, revision)
+  })
+}
+
+// Returns false if this carrier has no claim with that number.
+fn revise(edit state: State, carrier_id: Str, revision: Revision) -> Bool {
+  // No claim is added or removed. Only this carrier's claim with this number changes, and only in
+  // its value.
+  claim every key: (Text, Text) {
+    match (old state).claims.row(key) {
+      none => state.claims.row(key) is none
+      some(was) => state.claims.row(key) == was
+        or (was.carrier_id == carrier_id
+          and was.number.upper_ascii() == revision.number.upper_ascii()
+          and state.claims.row(key) == Claim { ..was, reported_value: revision.reported_value })
+    }
+  }
+
+  number = (Text(carrier_id), revision.number.upper_ascii())
+  ((employer_id, id), row) = state.claims.find(it => it.number, number) else return false
+  state.save_claim(employer_id, id, Claim { ..row, reported_value: revision.reported_value })
+  true
+}

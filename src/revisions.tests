@@ -1,0 +1,108 @@
+import tasks
+import server/scenarios { TestClient, anonymous }
+import ./scenes { add_carrier, add_key, claim_of, Office, open_office, script_with, with_server }
+
+with scenarios
+
+test "a carrier's revision shows in the next worksheet" {
+  with_server(() => {
+    office = open_office()
+    _ = office.enter_sample()
+    script = office.script()
+    expect office.worksheet().text_at("mod") == "1.05"
+    expect scenes.revise(script, "wc-3", 165_000).status() == 200
+    expect office.worksheet().text_at("claims.2.excess") == "150000.00"
+    expect office.worksheet().text_at("mod") == "1.15"
+    expect scenes.revise(script, "WC-3", -1).status() == 400
+    expect scenes.revise(script, "WC-9", 1).status() == 404
+  })
+}
+
+test "a carrier can't revise another's claim, even one with the same number" {
+  with_server(() => {
+    office = open_office()
+    Office { admin, acme, .. } = office
+    _ = office.add_claim("WC-1", 4_000)
+    other_id = add_carrier(admin, "Other")
+    other = script_with(add_key(admin, other_id))
+    expect scenes.revise(other, "WC-1", 1).status() == 404
+
+    expect admin.post("{acme}/claims", claim_of(other_id, "WC-1", 7_000)).status() == 201
+    expect scenes.revise(other, "WC-1", 1).status() == 200
+    expect office.worksheet().text_at("claims.0.reported_value") == "4000.00"
+    expect office.worksheet().text_at("claims.1.reported_value") == "1.00"
+  })
+}
+
+test "only a key that's still good can report a revision" {
+  with_server(() => {
+    office = open_office()
+    Office { admin, carrier_id, .. } = office
+    _ = office.add_claim("WC-1", 4_000)
+    expect scenes.revise(anonymous(), "WC-1", 1).status() == 401
+    expect scenes.revise(admin, "WC-1", 1).status() == 401
+
+    keys = "/carriers/{carrier_id}/keys"
+    expect admin.post(keys, `{"label":"x","password":"a wrong guess"}`).status() == 403
+    expect add_key(admin, "unknown").status() == 404
+    key = add_key(admin, carrier_id)
+    expect not admin.get(keys).contains(key.text_at("key"))
+    expect admin.delete("{keys}/{admin.get(keys).text_at("items.0.id")}").status() == 204
+    expect scenes.revise(script_with(key), "WC-1", 1).status() == 401
+  })
+}
+
+test "a retry with an idempotency key doesn't undo a later revision" {
+  with_server(() => {
+    office = open_office()
+    _ = office.add_claim("WC-1", 4_000)
+    script = office.script()
+    first = script.with_header("idempotency-key", "monday")
+    expect scenes.revise(first, "WC-1", 5_000).status() == 200
+    expect scenes.revise(script, "WC-1", 6_000).status() == 200
+    expect scenes.revise(first, "WC-1", 5_000).status() == 200
+    expect office.worksheet().text_at("totals.actual_losses") == "6000.00"
+  })
+}
+
+// Each task revises its own claim and reads the worksheet at once, so it races with the others'
+// revisions and with their filling of the cache.
+fn revise_and_read(office: Office, script: TestClient, line: Int) -> Bool {
+  revised = scenes.revise(script, "WC-{line}", 200)
+  sheet = office.worksheet()
+  is_saved = revised.end is :status(200)
+  if is_saved and sheet.end is :status(200) {
+    expect sheet.text_at("claims.{line}.reported_value") == "200.00"
+  }
+
+  is_saved
+}
+
+test "nobody is shown a worksheet from before a revision, however requests overlap" {
+  with_server(() => {
+    office = open_office()
+    for line in 0..3 { _ = office.add_claim("WC-{line}", 100) }
+    script = office.script()
+    _ = office.worksheet()
+    saved =
+      simulate(only: [], () => tasks.map_index(3, line => revise_and_read(office, script, line)))
+    expect saved == [true, true, true]
+    expect office.worksheet().text_at("totals.actual_losses") == "600.00"
+  })
+}
+
+test "whatever fails, an acknowledged revision is kept and the worksheet matches the claims" {
+  with_server(() => {
+    office = open_office()
+    for line in 0..2 { _ = office.add_claim("WC-{line}", 100) }
+    script = office.script()
+    _ = office.worksheet()
+    saved = simulate(() => tasks.map_index(2, line => revise_and_read(office, script, line)))
+    (sheet, stored) = (office.worksheet(), office.admin.get("{office.acme}/claims"))
+    for line, is_saved in saved {
+      value = stored.json_at("items.{line}.reported_value")
+      expect sheet.text_at("claims.{line}.reported_value") == value
+      if is_saved { expect value == "200.00" }
+    }
+  })
+}
