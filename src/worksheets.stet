@@ -2,15 +2,24 @@
 import error
 import server/cached
 import server/http { Request, SignedIn }
+import server/updates
 import server/verbs { Verbs }
 import ./state { database }
 import ./worksheet { Worksheet }
 
 pub fn add_routes(edit router: http.Router<Text>) {
   router.read("GET /employers/:id/worksheet", show)
+  router.stream("GET /employers/:id/worksheet/changes", watch)
 }
 
 fn show(_: SignedIn<Text>, request: Request, id: Str) -> Worksheet { current(request, id) }
+
+// An open worksheet listens to this, and reads itself again at each event.
+fn watch(caller: SignedIn<Text>, edit out: http.Stream, request: Request, id: Str) {
+  updates.notify_on_change(request, caller.id, edit out, () => {
+    some(error.found(database.state().version_of(id)))
+  })
+}
 
 // An entry is kept under the version of the State that it was computed from, and looked up by the
 // version that's saved now. So a change has nothing to forget, and a slow computation that ends

@@ -105,3 +105,32 @@ test "each kind of change shows in the next worksheet" {
     }
   })
 }
+
+test "an open worksheet hears of each change behind it, and of no other" {
+  with_server(() => {
+    office = open_office()
+    Office { admin, plan_id, carrier_id, acme } = office
+    _ = office.enter_sample()
+    script = office.script()
+    live = admin.stream("{acme}/worksheet/changes")
+
+    // It always begins with one, so that a reconnect misses nothing.
+    expect live.read_for(2s).size == 1
+
+    expect scenes.revise(script, "WC-3", 165_000).status() == 200
+    expect live.next(2s).contains("changed")
+    expect office.worksheet().text_at("mod") == "1.15"
+    expect admin.put("{acme}/payroll/2024/8810", payroll_of(1)).status() == 200
+    expect live.read_for(2s).size == 1
+    expect admin.patch("/plans/{plan_id}", `{"split_point":5000}`).status() == 200
+    expect live.read_for(2s).size == 1
+
+    bolt = add_employer(admin, "Bolt", plan_id)
+    expect admin.post("{bolt}/claims", claim_of(carrier_id, "B-1", 9_000)).status() == 201
+    expect scenes.revise(script, "WC-3", 165_000).status() == 200
+    expect live.read_for(2s).is_empty()
+    live.close()
+
+    expect admin.get("/employers/unknown/worksheet/changes").status() == 404
+  })
+}
