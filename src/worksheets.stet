@@ -1,18 +1,27 @@
 // The routes that show an employer's worksheet.
 import error
 import server/cached
-import server/http { Request, SignedIn }
+import server/http { Request, Response, SignedIn }
+import server/sheets
 import server/updates
 import server/verbs { Verbs }
+import ./spreadsheet
 import ./state { database }
 import ./worksheet { Worksheet }
 
 pub fn add_routes(edit router: http.Router<Text>) {
   router.read("GET /employers/:id/worksheet", show)
+  router.read("GET /employers/:id/worksheet.csv", download)
   router.stream("GET /employers/:id/worksheet/changes", watch)
 }
 
 fn show(_: SignedIn<Text>, request: Request, id: Str) -> Worksheet { current(request, id) }
+
+fn download(_: SignedIn<Text>, request: Request, id: Str) -> Response {
+  sheet = current(request, id)
+  name = "{sheet.employer} {sheet.first_year}-{sheet.last_year}.csv"
+  request.compute(() => sheets.download(name, spreadsheet.of(sheet)))
+}
 
 // An open worksheet listens to this, and reads itself again at each event.
 fn watch(caller: SignedIn<Text>, edit out: http.Stream, request: Request, id: Str) {

@@ -1,0 +1,101 @@
+// A worksheet as CSV, for the employer's file.
+import csv
+import ./worksheet { Worksheet }
+
+const columns = 8
+
+// Labels and years go in the first column, names and codes in the second, and figures after those.
+// Only the second is protected from being read as a number, which would turn class 0042 into 42.
+pub fn of(sheet: Worksheet) -> csv.Writer {
+  var out = csv.Writer.for_people(',', [:general, :words])
+  add_row(edit out, ["Employer", sheet.employer])
+  add_row(edit out, ["Plan", sheet.plan])
+  add_row(edit out, ["Experience period", "{sheet.first_year} to {sheet.last_year}"])
+  add_row(edit out, ["Computed at", "{sheet.computed_at}"])
+  add_figure(edit out, "Split point", sheet.split_point)
+  add_row(edit out, [])
+  add_payroll(edit out, sheet)
+  add_row(edit out, [])
+  add_claims(edit out, sheet)
+  add_row(edit out, [])
+  add_mod(edit out, sheet)
+  out
+}
+
+fn add_payroll(edit out: csv.Writer, sheet: Worksheet) {
+  add_row(edit out, [
+    "Year", "Class code", "Payroll", "Expected loss rate", "Discount ratio", "Expected losses",
+    "Expected primary", "Expected excess",
+  ])
+  for line in sheet.payroll {
+    add_row(edit out, [
+      "{line.year}",
+      line.class_code,
+      line.payroll,
+      line.expected_loss_rate,
+      line.discount_ratio,
+      line.expected_losses,
+      line.expected_primary,
+      line.expected_excess,
+    ])
+  }
+
+  totals = sheet.totals
+  add_row(edit out, [
+    "Total",
+    "",
+    "",
+    "",
+    "",
+    totals.expected_losses,
+    totals.expected_primary,
+    totals.expected_excess,
+  ])
+  add_figure(edit out, "Rows outside the period", "{sheet.payroll_rows_outside_period}")
+}
+
+fn add_claims(edit out: csv.Writer, sheet: Worksheet) {
+  add_row(edit out, ["Year", "Claim number", "Reported value", "Primary", "Excess", "Carrier"])
+  for line in sheet.claims {
+    add_row(edit out, [
+      "{line.year}",
+      line.number,
+      line.reported_value,
+      line.primary,
+      line.excess,
+      line.carrier,
+    ])
+  }
+
+  totals = sheet.totals
+  add_row(edit out, [
+    "Total",
+    "",
+    totals.actual_losses,
+    totals.actual_primary,
+    totals.actual_excess,
+  ])
+  add_figure(edit out, "Claims outside the period", "{sheet.claims_outside_period}")
+}
+
+fn add_mod(edit out: csv.Writer, sheet: Worksheet) {
+  totals = sheet.totals
+  add_figure(edit out, "Weighting value (W)", totals.weighting)
+  add_figure(edit out, "Ballast value", totals.ballast)
+  add_figure(edit out, "W × actual excess", totals.weighted_actual_excess)
+  add_figure(edit out, "(1 − W) × expected excess", totals.weighted_expected_excess)
+  add_figure(edit out, "Adjusted actual losses", totals.adjusted_actual)
+  add_figure(edit out, "Adjusted expected losses", totals.adjusted_expected)
+  add_figure(edit out, "Experience mod", sheet.mod else "none: no losses are expected")
+}
+
+fn add_figure(edit out: csv.Writer, label: Str, figure: Str) {
+  add_row(edit out, [label, "", figure])
+}
+
+// Every row is as wide as the widest, since some readers insist on that.
+fn add_row(edit out: csv.Writer, cells: [Str]) {
+  for cell in cells { out.write_cell(cell) }
+  for _ in cells.size..columns { out.write_cell("") }
+  out.end_row()
+}

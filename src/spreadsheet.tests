@@ -1,0 +1,61 @@
+import csv
+import server/scenarios
+import ./scenes { open_office, with_server }
+
+with scenarios
+
+test "the download has every figure, as of the latest revision" {
+  with_server(() => {
+    office = open_office()
+    _ = office.enter_sample()
+    _ = office.add_claim("OLD-1", 100, year: 2020)
+    path = "{office.acme}/worksheet.csv"
+    expect office.admin.get(path).contains("Experience mod,,1.05")
+    expect scenes.revise(office.script(), "WC-3", 165_000).status() == 200
+
+    file = office.admin.get(path)
+    expect file.header("content-disposition").contains("Acme 2023-2025.csv")
+
+    // Which cells are in quotes is up to the writer, so this compares what a reader gets.
+    expect csv.rows(file.body, ',').map(cells => cells.join(",")).join("\n") == """
+      Employer,Acme,,,,,,
+      Plan,2027,,,,,,
+      Experience period,2023 to 2025,,,,,,
+      Computed at,{office.worksheet().text_at("computed_at")},,,,,,
+      Split point,,15000.00,,,,,
+      ,,,,,,,
+      Year,Class code,Payroll,Expected loss rate,Discount ratio,Expected losses,Expected primary,Expected excess
+      2023,'0042,2500000.00,1.0000,0.4000,25000.00,10000.00,15000.00
+      2025,8810,5000000.00,1.0000,0.4000,50000.00,20000.00,30000.00
+      Total,,,,,75000.00,30000.00,45000.00
+      Rows outside the period,,0,,,,,
+      ,,,,,,,
+      Year,Claim number,Reported value,Primary,Excess,Carrier,,
+      2023,WC-1,4000.00,4000.00,0.00,Mutual,,
+      2024,WC-2,15000.00,15000.00,0.00,Mutual,,
+      2025,WC-3,165000.00,15000.00,150000.00,Mutual,,
+      Total,,184000.00,34000.00,150000.00,,,
+      Claims outside the period,,1,,,,,
+      ,,,,,,,
+      Weighting value (W),,0.1000,,,,,
+      Ballast value,,25000.00,,,,,
+      W × actual excess,,15000.00,,,,,
+      (1 − W) × expected excess,,40500.00,,,,,
+      Adjusted actual losses,,114500.00,,,,,
+      Adjusted expected losses,,100000.00,,,,,
+      Experience mod,,1.15,,,,,
+      """
+  })
+}
+
+test "a name can't run as a formula or break the download" {
+  with_server(() => {
+    office = open_office()
+    expect office.admin.patch(office.acme, `{"name":"=1+1 \"a/b\"\r\né"}`).status() == 200
+    _ = office.add_claim("@SUM(1)", 100)
+    file = office.admin.get("{office.acme}/worksheet.csv")
+    expect file.status() == 200
+    expect file.body.contains("'=1+1") and file.body.contains("'@SUM(1)")
+    expect file.body.contains("none: no losses are expected")
+  })
+}
