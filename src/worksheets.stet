@@ -1,5 +1,6 @@
 // The routes that show an employer's worksheet.
 import error
+import json
 import server/cached
 import server/http { Request, Response, SignedIn }
 import server/sheets
@@ -10,17 +11,26 @@ import ./state { database }
 import ./worksheet { Worksheet }
 
 pub fn add_routes(edit router: http.Router<Text>) {
-  router.read("GET /employers/:id/worksheet", show)
-  router.read("GET /employers/:id/worksheet.csv", download)
+  // The largest worksheet is tens of megabytes, and the cache copies it without a pause.
+  router.with(http.Options { cpu: 5s }, group => {
+    group.read("GET /employers/:id/worksheet", show)
+    group.read("GET /employers/:id/worksheet.csv", download)
+  })
+
   router.stream("GET /employers/:id/worksheet/changes", watch)
 }
 
-fn show(_: SignedIn<Text>, request: Request, id: Str) -> Worksheet { current(request, id) }
+fn show(_: SignedIn<Text>, request: Request, id: Str) -> json.RawJson { current(request, id) }
 
 fn download(_: SignedIn<Text>, request: Request, id: Str) -> Response {
-  sheet = current(request, id)
-  name = "{sheet.employer} {sheet.first_year}-{sheet.last_year}.csv"
-  request.compute(() => sheets.download(name, spreadsheet.of(sheet)))
+  kept = current(request, id)
+  request.compute(() => {
+    sheet = kept.decode<Worksheet>() catch _ { panic("the cache holds what `current` wrote") }
+    sheets.download(
+      "{sheet.employer} {sheet.first_year}-{sheet.last_year}.csv",
+      spreadsheet.of(sheet),
+    )
+  })
 }
 
 // An open worksheet listens to this, and reads itself again at each event.
@@ -30,14 +40,17 @@ fn watch(caller: SignedIn<Text>, edit out: http.Stream, request: Request, id: St
   })
 }
 
+// Returns the Worksheet as JSON, since encoding a large one outside `compute` stalls other
+// requests.
+//
 // An entry is kept under the version of the State that it was computed from, and looked up by the
 // version that's saved now. So a change has nothing to forget, and a slow computation that ends
 // after a revision can't put the old figures back.
-fn current(request: Request, employer_id: Str) -> Worksheet {
+fn current(request: Request, employer_id: Str) -> json.RawJson {
   state = database.state()
   version = error.found(state.version_of(employer_id))
   cached.any_answer("worksheets", forever, (Text(employer_id), version), () => {
     now = Clock.now()
-    request.compute(() => worksheet.compute(state, employer_id, now))
+    request.compute(() => json.encode_raw(worksheet.compute(state, employer_id, now)))
   })
 }

@@ -1,0 +1,130 @@
+#!/usr/bin/env python3
+"""Runs the largest employer that's allowed through the built server.
+
+It compares the worksheet with one worked out here in fractions, races revisions against readers on
+real cores, and checks that the figures survive a kill.
+"""
+import csv, http.client, io, json, math, os, random, subprocess, threading, time
+from concurrent.futures import ThreadPoolExecutor
+from fractions import Fraction
+
+PASSWORD = "a long password"
+local = threading.local()
+rng = random.Random(1)
+
+
+def start():
+    env = dict(os.environ, ADMIN_NAME="admin", ADMIN_PASSWORD=PASSWORD)
+    with open("server.log", "a") as log:
+        server = subprocess.Popen([env["PROGRAM"]], env=env, stdout=subprocess.PIPE, stderr=log)
+    assert server.stdout.readline(), "the server didn't start"
+    return server
+
+
+def call(token, method, path, body=None, status=200):
+    if not hasattr(local, "connection"):
+        local.connection = http.client.HTTPConnection("127.0.0.1", os.environ["PORT"], timeout=60)
+    headers = {"content-type": "application/json"}
+    if token:
+        headers["authorization"] = f"Bearer {token}"
+    local.connection.request(method, path, body and json.dumps(body).encode(), headers)
+    reply = local.connection.getresponse()
+    text = reply.read().decode("utf-8-sig")
+    assert reply.status == status, (method, path, reply.status, text[:300])
+    return text if path.endswith(".csv") else json.loads(text)
+
+
+def in_parallel(task, items, threads=16):
+    with ThreadPoolExecutor(threads) as pool:
+        list(pool.map(task, items))
+
+
+def decimal(most, places):
+    whole, fraction = divmod(rng.randrange(most * 10**places), 10**places)
+    return f"{whole}.{fraction:0{places}}"
+
+
+def check(sheet, plan, payroll, claims):
+    split_point = Fraction(plan["split_point"])
+    expected = expected_primary = actual = actual_primary = 0
+    assert len(sheet["payroll"]) == len(payroll) and len(sheet["claims"]) == len(claims)
+    for line in sheet["payroll"]:
+        row = {name: Fraction(value) for name, value in payroll[line["class_code"]].items()}
+        losses = row["payroll"] / 100 * row["expected_loss_rate"]
+        assert Fraction(line["expected_losses"]) == losses, line
+        assert Fraction(line["expected_primary"]) == losses * row["discount_ratio"], line
+        expected += losses
+        expected_primary += losses * row["discount_ratio"]
+    for line in sheet["claims"]:
+        value = Fraction(claims[line["number"]])
+        primary = min(value, split_point)
+        assert (Fraction(line["primary"]), Fraction(line["excess"])) == (primary, value - primary), line
+        actual += value
+        actual_primary += primary
+
+    band = [band for band in plan["bands"] if band["expected_losses_from"] <= expected][-1]
+    weighting, ballast = Fraction(band["weighting"]), Fraction(band["ballast"])
+    adjusted = (actual_primary + weighting * (actual - actual_primary)
+                + (1 - weighting) * (expected - expected_primary) + ballast)
+    assert Fraction(sheet["totals"]["adjusted_actual"]) == adjusted
+    assert Fraction(sheet["totals"]["adjusted_expected"]) == expected + ballast
+    assert Fraction(sheet["mod"]) * 100 == math.floor(100 * adjusted / (expected + ballast) + Fraction(1, 2))
+
+
+def timed(label, action):
+    began = time.monotonic()
+    result = action()
+    print(f"{label}: {time.monotonic() - began:.2f} s", flush=True)
+    return result
+
+
+server = start()
+try:
+    admin = call(None, "POST", "/login", {"name": "admin", "password": PASSWORD})["token"]
+    plan = {"name": "𝄞" * 200, "split_point": decimal(10**12, 2), "bands": [
+        {"expected_losses_from": at * 10**9, "weighting": decimal(1, 4), "ballast": decimal(10**12, 2)}
+        for at in range(500)]}
+    plan_id = call(admin, "POST", "/plans", plan, 201)["id"]
+    carrier_id = call(admin, "POST", "/carriers", {"name": "𝄞" * 200}, 201)["id"]
+    key = call(admin, "POST", f"/carriers/{carrier_id}/keys", {"label": "x", "password": PASSWORD}, 201)["key"]
+    employer = {"name": "𝄞" * 200, "plan_id": plan_id, "first_year": 2023}
+    path = "/employers/" + call(admin, "POST", "/employers", employer, 201)["id"]
+
+    payroll = {f"{code:010}": {"payroll": decimal(10**12, 2), "expected_loss_rate": decimal(1000, 4),
+                               "discount_ratio": decimal(1, 4)} for code in range(5_000)}
+    claims = {f"{number:064}": decimal(10**12, 2) for number in range(50_000)}
+
+    def put_payroll(code):
+        call(admin, "PUT", f"{path}/payroll/{2023 + int(code) % 3}/{code}", payroll[code])
+
+    def add_claim(number, status=201):
+        body = {"carrier_id": carrier_id, "number": number, "year": 2023 + int(number) % 3,
+                "reported_value": claims.get(number, 1)}
+        call(admin, "POST", f"{path}/claims", body, status)
+
+    timed("5,000 payroll rows", lambda: in_parallel(put_payroll, payroll))
+    timed("50,000 claims", lambda: in_parallel(add_claim, claims))
+    add_claim("50000", status=409)
+
+    sheet = timed("the worksheet", lambda: call(admin, "GET", f"{path}/worksheet"))
+    check(sheet, plan, payroll, claims)
+    assert timed("the same again", lambda: call(admin, "GET", f"{path}/worksheet")) == sheet
+    rows = list(csv.reader(io.StringIO(timed("its CSV", lambda: call(admin, "GET", f"{path}/worksheet.csv")))))
+    assert len(rows) > 55_000 and rows[-1][:3] == ["Experience mod", "", sheet["mod"]]
+
+    def revise_and_read(number):
+        claims[number] = "0.01"
+        call(key, "POST", "/revisions", {"number": number, "reported_value": "0.01"})
+        lines = call(admin, "GET", f"{path}/worksheet")["claims"]
+        assert next(line for line in lines if line["number"] == number)["reported_value"] == "0.01"
+
+    timed("12 revisions, each read back", lambda: in_parallel(revise_and_read, list(claims)[:12], threads=4))
+
+    server.kill()
+    server.wait()
+    server = timed("a restart", start)
+    del local.connection
+    check(call(admin, "GET", f"{path}/worksheet"), plan, payroll, claims)
+finally:
+    server.kill()
+    server.wait()
