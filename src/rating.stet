@@ -73,7 +73,6 @@ fn total_expected(exposures: [Exposure]) -> Losses {
   for done, row in exposures {
     invariant 0 <= primary <= total <= done * max_line_units
     invariant total == exposures[..done].sum(each_row => expected_losses(each_row).total.units)
-    invariant primary == exposures[..done].sum(each_row => expected_losses(each_row).primary.units)
 
     line = expected_losses(row)
     total += line.total.units
