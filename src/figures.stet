@@ -1,4 +1,5 @@
 // The kinds of number that a worksheet is made of.
+part proofs/figures
 
 pub type Dollars = Decimal(2)
 pub type Rate = Decimal(4)
@@ -25,9 +26,53 @@ pub fn exactly(amount: Money) -> Figure<12> {
 
 // Shows every digit that isn't a trailing zero, and always at least two places.
 pub fn Figure.text(self) -> Text {
+  require 2 <= places <= 16
+  claim never panics
+  claim is_number(result) and value_of(result) == @units * pow10(16 - places)
+  claim places_in(result) == 2 or (places_in(result) > 2 and result[result.size - 1] != '0')
+
   digits = "{@units}".pad_start(places + 1, '0')
+  proof padding_keeps_value(@units, places + 1)
   point = digits.size - places
   var end = digits.size
-  while end > point + 2 and digits[end - 1] == '0' { end -= 1 }
+  while end > point + 2 and digits[end - 1] == '0' {
+    invariant point + 2 <= end <= digits.size
+    invariant value_of_digits(digits[..end], 10) * pow10(digits.size - end) == @units
+
+    proof trailing_zero_is_tenfold(digits, end)
+    end -= 1
+  }
+
+  proof point_reads_back(digits[..point], digits[point..end])
+  prove digits[..point] + digits[point..end] == digits[..end]
+  proof pow10_of_sum(digits.size - end, 16 - places)
   "{digits[..point]}.{digits[point..end]}"
+}
+
+// Whether this is some digits, a point, and up to 16 more digits.
+pub spec fn is_number(text: [u8]) -> Bool {
+  opaque
+  point = text.find('.') else return false
+  point >= 1
+    and are_digits(text[..point])
+    and are_digits(text[point + 1..])
+    and places_in(text) <= 16
+}
+
+// The number that a reader takes this text for, times 10^16. No figure has more places than that,
+// so claims can add and compare any of them.
+pub spec fn value_of(text: [u8]) -> Int {
+  opaque
+  point = text.find('.') else return 0
+  value_of_digits(text[..point] + text[point + 1..], 10) * pow10(16 - places_in(text))
+}
+
+pub spec fn places_in(text: [u8]) -> Int {
+  opaque
+  point = text.find('.') else return 0
+  text.size - point - 1
+}
+
+spec fn are_digits(text: [u8]) -> Bool {
+  every c in text { '0' <= c <= '9' }
 }
