@@ -6,7 +6,7 @@ import server/api_keys
 import server/http { Request, Response, SignedIn }
 import server/verbs { Verbs }
 import ./figures { Money }
-import ./state { Claim, ClaimNumber, database, State }
+import ./state { Claim, ClaimNumber, database, Employer, State }
 
 pub fn add_routes(edit router: http.Router<Text>) {
   router.with(http.Options { caller_kinds: ["team_key"] }, group => {
@@ -35,9 +35,34 @@ fn revise(edit state: State, carrier_id: Str, revision: Revision) -> Bool {
     match (old state).claims.row(key) {
       none => state.claims.row(key) is none
       some(was) => state.claims.row(key) == was
-        or (was.carrier_id == carrier_id
-          and was.number.upper_ascii() == revision.number.upper_ascii()
+        or (is_named(was, carrier_id, revision)
           and state.claims.row(key) == Claim { ..was, reported_value: revision.reported_value })
+    }
+  }
+
+  // It's accepted whenever there's such a claim, and that claim then has the new value.
+  claim every key: (Text, Text) {
+    if (old state).claims.row(key) is some(was) and is_named(was, carrier_id, revision) {
+      result and state.claims.row(key)?.reported_value == revision.reported_value
+    }
+  }
+
+  // The reply doesn't depend on any other carrier's claims.
+  claim if result {
+    any key: (Text, Text) {
+      (old state).claims.row(key) is some(was) and is_named(was, carrier_id, revision)
+    }
+  }
+
+  // Nothing else changes, but for the revision number of that claim's employer.
+  claim if not result { identical(state, old state) }
+  claim identical(state.plans, old state.plans)
+    and identical(state.payroll, old state.payroll)
+    and identical(state.carriers, old state.carriers)
+  claim every id: Text {
+    match ((old state).employers.row(id), state.employers.row(id)) {
+      (some(was), some(now)) => now == Employer { ..was, revision: now.revision }
+      (was, now) => was == now
     }
   }
 
@@ -45,4 +70,8 @@ fn revise(edit state: State, carrier_id: Str, revision: Revision) -> Bool {
   ((employer_id, id), row) = state.claims.find(it => it.number, number) else return false
   state.save_claim(employer_id, id, Claim { ..row, reported_value: revision.reported_value })
   true
+}
+
+spec fn is_named(row: Claim, carrier_id: Str, revision: Revision) -> Bool {
+  row.carrier_id == carrier_id and row.number.upper_ascii() == revision.number.upper_ascii()
 }
