@@ -14,17 +14,22 @@ pub fn add_routes(edit router: http.Router<Text>) {
   })
 }
 
-data Revision is Json { number: ClaimNumber, reported_value: Money }
+pub data Revision is Json { number: ClaimNumber, reported_value: Money }
 
 fn report(script: SignedIn<Text>, request: Request, revision: Revision) -> Response {
   database.write(request, script, (state, tx) => {
     carrier_id = api_keys.team_of(tx.members, script) else fail error.forbidden()
-    if not revise(edit state, carrier_id, revision) {
-      fail error.not_found("you have no claim with that number")
-    }
-
-    http.json_of(200, revision)
+    answer(edit state, carrier_id, revision)
   })
+}
+
+// Keep all that makes the reply in here, since this is what `reply_hides_the_rest` covers.
+fn answer(edit state: State, carrier_id: Str, revision: Revision) -> Response {
+  if not revise(edit state, carrier_id, revision) {
+    fail error.not_found("you have no claim with that number")
+  }
+
+  http.json_of(200, revision)
 }
 
 // Returns false if this carrier has no claim with that number.
@@ -74,4 +79,35 @@ fn revise(edit state: State, carrier_id: Str, revision: Revision) -> Bool {
 
 spec fn is_named(row: Claim, carrier_id: Str, revision: Revision) -> Bool {
   row.carrier_id == carrier_id and row.number.upper_ascii() == revision.number.upper_ascii()
+}
+
+// If a carrier has the same claims in two States, it gets the same reply or refusal from each,
+// however else they differ. Nothing calls this, as it's only here to be proved.
+pub fn reply_hides_the_rest(
+  edit one: State,
+  edit other: State,
+  carrier_id: Str,
+  revision: Revision,
+) -> ProofOnly<Bool> fails nothing {
+  proved require every key: (Text, Text) {
+    one.claims.row(key) == other.claims.row(key)
+      or not (is_theirs(one.claims.row(key), carrier_id)
+        or is_theirs(other.claims.row(key), carrier_id))
+  }
+
+  claim result
+
+  first = outcome_of(edit one, carrier_id, revision)
+  second = outcome_of(edit other, carrier_id, revision)
+  proof_only(identical(first, second))
+}
+
+spec fn is_theirs(row: Claim?, carrier_id: Str) -> Bool {
+  row is some(found) and found.carrier_id == carrier_id
+}
+
+type Outcome = replied(Response) | refused(error.Error)
+
+fn outcome_of(edit state: State, carrier_id: Str, revision: Revision) -> Outcome {
+  :replied(answer(edit state, carrier_id, revision) catch refusal { return :refused(refusal) })
 }

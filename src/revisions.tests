@@ -1,5 +1,6 @@
 import tasks
 import server/scenarios { TestClient, anonymous }
+import server/two_worlds
 import ./scenes { add_carrier, add_key, claim_of, Office, open_office, script_with, with_server }
 
 with scenarios
@@ -31,6 +32,23 @@ test "a carrier can't revise another's claim, even one with the same number" {
     expect scenes.revise(other, "WC-1", 1).status() == 200
     expect office.worksheet().text_at("claims.0.reported_value") == "4000.00"
     expect office.worksheet().text_at("claims.1.reported_value") == "1.00"
+  })
+}
+
+test "a carrier can't tell that another has a claim" {
+  set_time_limit(5m)
+  two_worlds.run(with_server, worlds => {
+    office = open_office()
+    other_id = add_carrier(office.admin, "Other")
+    other = script_with(add_key(office.admin, other_id))
+    expect office.admin.post("{office.acme}/claims", claim_of(other_id, "OWN-1", 7_000)).status()
+      == 201
+    _ = worlds.secretly(owner: office.admin, outsiders: [other, anonymous()], () => {
+      office.admin.post("{office.acme}/claims", claim_of(office.carrier_id, "WC-1", 4_000))
+    })
+
+    expect scenes.revise(other, "WC-1", 1).status() == 404
+    expect scenes.revise(other, "OWN-1", 1).status() == 200
   })
 }
 
