@@ -28,7 +28,7 @@ pub fn exactly(amount: Money) -> Figure<12> {
 pub fn Figure.text(self) -> Text {
   require 2 <= places <= 16
   claim never panics
-  claim is_number(result) and value_of(result) == @units * pow10(16 - places)
+  claim shows(result, @units, places)
   claim places_in(result) == 2 or (places_in(result) > 2 and result[result.size - 1] != '0')
 
   digits = "{@units}".pad_start(places + 1, '0')
@@ -47,6 +47,26 @@ pub fn Figure.text(self) -> Text {
   prove digits[..point] + digits[point..end] == digits[..end]
   proof pow10_of_sum(digits.size - end, 16 - places)
   "{digits[..point]}.{digits[point..end]}"
+}
+
+// Writes a figure that was entered, with all of its type's places.
+pub fn money_text(amount: Money) -> Text {
+  claim shows(result, amount.units, 2)
+
+  proof fixed_point_reads_back(amount.units, 2)
+  amount.text()
+}
+
+pub fn rate_text(rate: LossRate) -> Text {
+  claim shows(result, rate.units, 4)
+
+  proof fixed_point_reads_back(rate.units, 4)
+  rate.text()
+}
+
+// Whether this text is exactly `units` / 10^`places`.
+pub spec fn shows(text: [u8], units: Int, places: Int) -> Bool {
+  is_number(text) and value_of(text) == units * pow10(16 - places)
 }
 
 // Whether this is some digits, a point, and up to 16 more digits.

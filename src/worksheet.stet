@@ -1,7 +1,9 @@
 // An employer's worksheet, as it's shown. Every figure is exact decimal text, since many JSON
 // readers would round a long number.
 import json { Json }
-import ./figures { Money }
+import ./audit
+import ./experience
+import ./figures { Money, money_text, rate_text }
 import ./losses { expected_losses, Exposure, split }
 import ./rating
 import ./state { Claim, State, Version }
@@ -62,52 +64,49 @@ pub Worksheet is Json { writes_null = true }
 
 // Reads all of the employer's payroll rows and claims.
 pub fn compute(state: State, employer_id: Str, now: Moment) -> Worksheet {
+  claim audit.has_heading_of(result, state, employer_id)
+  claim audit.has_payroll_of(result, state, employer_id)
+  claim audit.has_claims_of(result, state, employer_id)
+
   employer = state.employers.get(employer_id) else panic("the caller has found this employer")
   plan = state.plans.get(employer.plan_id) else panic("an employer's plan exists")
-  (first_year, last_year) = (employer.first_year, employer.first_year + 2)
+  payroll = experience.payroll_of(state, employer_id, employer.first_year)
+  claims = experience.claims_of(state, employer_id, employer.first_year)
+  rated = rating.rate(
+    payroll.map(row => row.1),
+    claims.map(row => row.1.reported_value),
+    plan.split_point,
+    plan.bands,
+  )
 
-  var exposures = List<Exposure>(), payroll = List<PayrollLine>()
-  for row in state.payroll.all().under(employer_id) {
-    (_, year, class_code) = row.key()
-    if not (first_year <= year <= last_year) { continue }
-    exposures.push(row.value())
-    payroll.push(payroll_line(year, class_code, row.value()))
-  }
-
-  var values = List<Money>(), claims = List<ClaimLine>()
-  for row in state.claims.all().under(employer_id) {
-    if not (first_year <= row.value().year <= last_year) { continue }
-    values.push(row.value().reported_value)
-    claims.push(claim_line(state, row.key().1, row.value(), plan.split_point))
-  }
-
-  claims.sort_by(line => line.year)
-  rated = rating.rate(exposures, values, plan.split_point, plan.bands)
   Worksheet {
     version: Version { employer: employer.revision, plan: plan.revision },
     computed_at: now,
     employer: employer.name,
     plan: plan.name,
-    first_year,
-    last_year,
-    split_point: plan.split_point.text(),
+    first_year: employer.first_year,
+    last_year: experience.last_year(employer.first_year),
+    split_point: money_text(plan.split_point),
     payroll_rows_outside_period: state.payroll.count_under(employer_id) - payroll.size,
     claims_outside_period: state.claims.count_under(employer_id) - claims.size,
-    payroll,
-    claims,
+    payroll: payroll.map(row => payroll_line(row.0.1, row.0.2, row.1)),
+    claims: claims.map(row => claim_line(state, row.0.1, row.1, plan.split_point)),
     totals: totals_of(rated),
     mod: rated.mod.map(mod => mod.text()),
   }
 }
 
 fn payroll_line(year: Int, class_code: Str, exposure: Exposure) -> PayrollLine {
+  claim result.year == year and result.class_code == class_code
+  claim audit.shows_exposure(result, exposure)
+
   expected = expected_losses(exposure)
   PayrollLine {
     year,
     class_code,
-    payroll: exposure.payroll.text(),
-    expected_loss_rate: exposure.expected_loss_rate.text(),
-    discount_ratio: exposure.discount_ratio.text(),
+    payroll: money_text(exposure.payroll),
+    expected_loss_rate: rate_text(exposure.expected_loss_rate),
+    discount_ratio: rate_text(exposure.discount_ratio),
     expected_losses: expected.total.text(),
     expected_primary: expected.primary.text(),
     expected_excess: expected.excess.text(),
@@ -115,6 +114,8 @@ fn payroll_line(year: Int, class_code: Str, exposure: Exposure) -> PayrollLine {
 }
 
 fn claim_line(state: State, id: Str, row: Claim, split_point: Money) -> ClaimLine {
+  claim result.id == id and audit.shows_claim(result, row, state)
+
   carrier = state.carriers.get(row.carrier_id) else panic("a claim's carrier exists")
   parts = split(row.reported_value, split_point)
   ClaimLine {
@@ -122,9 +123,9 @@ fn claim_line(state: State, id: Str, row: Claim, split_point: Money) -> ClaimLin
     year: row.year,
     carrier: carrier.name,
     number: row.number,
-    reported_value: row.reported_value.text(),
-    primary: parts.primary.text(),
-    excess: parts.excess.text(),
+    reported_value: money_text(row.reported_value),
+    primary: money_text(parts.primary),
+    excess: money_text(parts.excess),
   }
 }
 
@@ -136,8 +137,8 @@ fn totals_of(rated: rating.Rating) -> Totals {
     actual_losses: rated.actual.total.text(),
     actual_primary: rated.actual.primary.text(),
     actual_excess: rated.actual.excess.text(),
-    weighting: rated.band.weighting.text(),
-    ballast: rated.band.ballast.text(),
+    weighting: rate_text(rated.band.weighting),
+    ballast: money_text(rated.band.ballast),
     weighted_actual_excess: rated.weighted_actual_excess.text(),
     weighted_expected_excess: rated.weighted_expected_excess.text(),
     adjusted_actual: rated.adjusted_actual.text(),

@@ -29,6 +29,23 @@ proof fn point_reads_back(before: [u8], after: [u8]) {
   prove (before + "." + after).find('.') == before.size
 }
 
+proof fn digits_join(high: [u8], low: [u8]) {
+  claim value_of_digits(high + low, 10)
+    == value_of_digits(high, 10) * pow10(low.size) + value_of_digits(low, 10)
+}
+
+proof fn fixed_point_reads_back(units: Int, places: Int) {
+  require units >= 0 and (places == 2 or places == 4)
+  claim shows(fixed_point_text(units, places), units, places)
+
+  (before, after) = (units / pow10(places), units % pow10(places))
+  decimal_back(before)
+  padding_keeps_value(after, places)
+  prove zero_padded(after, places).size == places by { cases places == 2 }
+  digits_join(decimal(before), zero_padded(after, places))
+  point_reads_back(decimal(before), zero_padded(after, places))
+}
+
 // The claims about what's shown all rest on these words, so here they're tried on examples.
 pub proof fn numbers_read_as_people_do() {
   claim value_of("1.05") == 10_500_000_000_000_000 and places_in("1.05") == 2
