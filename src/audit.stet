@@ -1,10 +1,11 @@
 // What makes a worksheet right. These read its text, as a rater does, and call none of the code
 // that computes it. They never run: `worksheet.compute` is proved to meet them.
 import ./experience { is_in_period }
-import ./figures { shows }
+import ./figures { is_number, places_in, shows, value_of }
 import ./losses { Exposure }
+import ./plan { Band }
 import ./state { Claim, State }
-import ./worksheet { ClaimLine, PayrollLine, Worksheet }
+import ./worksheet { ClaimLine, PayrollLine, Totals, Worksheet }
 
 // It has the employer's name and period, and its own plan's split point.
 pub spec fn has_heading_of(sheet: Worksheet, state: State, employer_id: Str) -> Bool {
@@ -88,4 +89,89 @@ pub spec fn shows_claim(line: ClaimLine, row: Claim, state: State) -> Bool {
     and state.carriers.row(row.carrier_id) is some(carrier)
     and line.carrier == carrier.name
     and shows(line.reported_value, row.reported_value.units, 2)
+}
+
+const one = 10_000_000_000_000_000  // value_of("1.00")
+
+// Expected losses are payroll / 100 × the rate, and the discount ratio is their primary share.
+pub spec fn is_multiplied_out(line: PayrollLine) -> Bool {
+  expected = value_of(line.expected_losses)
+  are_parts_of(line.expected_losses, line.expected_primary, line.expected_excess)
+    and expected * 100 * one == value_of(line.payroll) * value_of(line.expected_loss_rate)
+    and value_of(line.expected_primary) * one == expected * value_of(line.discount_ratio)
+}
+
+// The primary part never exceeds the split point, and there's no excess until it reaches it.
+pub spec fn is_split_at(line: ClaimLine, split_point: [u8]) -> Bool {
+  are_parts_of(line.reported_value, line.primary, line.excess)
+    and value_of(line.primary) <= value_of(split_point)
+    and (value_of(line.excess) == 0 or value_of(line.primary) == value_of(split_point))
+}
+
+// A number has no sign, so neither part is negative.
+spec fn are_parts_of(total: [u8], primary: [u8], excess: [u8]) -> Bool {
+  is_number(total)
+    and is_number(primary)
+    and is_number(excess)
+    and value_of(primary) + value_of(excess) == value_of(total)
+}
+
+pub spec fn payroll_adds_up(lines: [PayrollLine], totals: Totals) -> Bool {
+  are_parts_of(totals.expected_losses, totals.expected_primary, totals.expected_excess)
+    and value_of(totals.expected_losses) == lines.sum(line => value_of(line.expected_losses))
+    and value_of(totals.expected_primary) == lines.sum(line => value_of(line.expected_primary))
+    and value_of(totals.expected_excess) == lines.sum(line => value_of(line.expected_excess))
+}
+
+pub spec fn claims_add_up(lines: [ClaimLine], totals: Totals) -> Bool {
+  are_parts_of(totals.actual_losses, totals.actual_primary, totals.actual_excess)
+    and value_of(totals.actual_losses) == lines.sum(line => value_of(line.reported_value))
+    and value_of(totals.actual_primary) == lines.sum(line => value_of(line.primary))
+    and value_of(totals.actual_excess) == lines.sum(line => value_of(line.excess))
+}
+
+// The weighting and ballast are from the highest band of the employer's plan that it reaches.
+pub spec fn has_band_of(totals: Totals, state: State, employer_id: Str) -> Bool {
+  employer = state.employers.row(employer_id) else return false
+  plan = state.plans.row(employer.plan_id) else return false
+  any band in plan.bands {
+    shows(totals.weighting, band.weighting.units, 4)
+      and shows(totals.ballast, band.ballast.units, 2)
+      and reaches(totals, band)
+      and every other in plan.bands {
+        if reaches(totals, other) { other.expected_losses_from <= band.expected_losses_from }
+      }
+  }
+}
+
+spec fn reaches(totals: Totals, band: Band) -> Bool {
+  value_of(totals.expected_losses) * 100 >= band.expected_losses_from.units * one
+}
+
+// The two sides of the formula in README.md.
+pub spec fn follows_formula(totals: Totals) -> Bool {
+  (weighting, ballast) = (value_of(totals.weighting), value_of(totals.ballast))
+  weighted_actual = value_of(totals.weighted_actual_excess)
+  weighted_expected = value_of(totals.weighted_expected_excess)
+  is_number(totals.weighted_actual_excess)
+    and is_number(totals.weighted_expected_excess)
+    and is_number(totals.adjusted_actual)
+    and is_number(totals.adjusted_expected)
+    and weighted_actual * one == weighting * value_of(totals.actual_excess)
+    and weighted_expected * one == (one - weighting) * value_of(totals.expected_excess)
+    and value_of(totals.adjusted_actual)
+      == value_of(totals.actual_primary) + weighted_actual + weighted_expected + ballast
+    and value_of(totals.adjusted_expected) == value_of(totals.expected_losses) + ballast
+}
+
+// The mod has two places. The exact quotient is at most half a hundredth under it, and less than
+// that over it. It's missing only if no losses are expected.
+pub spec fn is_mod_for(mod: Text?, totals: Totals) -> Bool {
+  text = mod else return value_of(totals.expected_losses) == 0
+  (above, below) = (value_of(totals.adjusted_actual), value_of(totals.adjusted_expected))
+  half = one / 200
+  value_of(totals.expected_losses) > 0
+    and is_number(text)
+    and places_in(text) == 2
+    and (value_of(text) - half) * below <= above * one < (value_of(text) + half) * below
 }

@@ -29,7 +29,8 @@ pub fn Figure.text(self) -> Text {
   require 2 <= places <= 16
   claim never panics
   claim shows(result, @units, places)
-  claim places_in(result) == 2 or (places_in(result) > 2 and result[result.size - 1] != '0')
+  claim places_in(result) == 2
+    or (2 < places_in(result) <= places and result[result.size - 1] != '0')
 
   digits = "{@units}".pad_start(places + 1, '0')
   proof padding_keeps_value(@units, places + 1)

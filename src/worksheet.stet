@@ -1,9 +1,11 @@
 // An employer's worksheet, as it's shown. Every figure is exact decimal text, since many JSON
 // readers would round a long number.
+part proofs/worksheet
+
 import json { Json }
 import ./audit
 import ./experience
-import ./figures { Money, money_text, rate_text }
+import ./figures { Money, money_text, rate_text, value_of }
 import ./losses { expected_losses, Exposure, split }
 import ./rating
 import ./state { Claim, State, Version }
@@ -67,18 +69,28 @@ pub fn compute(state: State, employer_id: Str, now: Moment) -> Worksheet {
   claim audit.has_heading_of(result, state, employer_id)
   claim audit.has_payroll_of(result, state, employer_id)
   claim audit.has_claims_of(result, state, employer_id)
+  claim every line in result.payroll { audit.is_multiplied_out(line) }
+  claim every line in result.claims { audit.is_split_at(line, result.split_point) }
+  claim audit.payroll_adds_up(result.payroll, result.totals)
+  claim audit.claims_add_up(result.claims, result.totals)
+  claim audit.has_band_of(result.totals, state, employer_id)
+  claim audit.follows_formula(result.totals)
+  claim audit.is_mod_for(result.mod, result.totals)
 
   employer = state.employers.get(employer_id) else panic("the caller has found this employer")
   plan = state.plans.get(employer.plan_id) else panic("an employer's plan exists")
-  payroll = experience.payroll_of(state, employer_id, employer.first_year)
-  claims = experience.claims_of(state, employer_id, employer.first_year)
-  rated = rating.rate(
-    payroll.map(row => row.1),
-    claims.map(row => row.1.reported_value),
-    plan.split_point,
-    plan.bands,
-  )
 
+  payroll_rows = experience.payroll_of(state, employer_id, employer.first_year)
+  payroll = payroll_rows.map(((key, exposure)) => payroll_line(key.1, key.2, exposure))
+  exposures = payroll_rows.map(((_, exposure)) => exposure)
+  proof payroll_columns_add_up(payroll, exposures)
+
+  claim_rows = experience.claims_of(state, employer_id, employer.first_year)
+  claims = claim_rows.map(((key, row)) => claim_line(state, key.1, row, plan.split_point))
+  values = claim_rows.map(((_, row)) => row.reported_value)
+  proof claim_columns_add_up(claims, values, plan.split_point)
+
+  rated = rating.rate(exposures, values, plan.split_point, plan.bands)
   Worksheet {
     version: Version { employer: employer.revision, plan: plan.revision },
     computed_at: now,
@@ -89,8 +101,8 @@ pub fn compute(state: State, employer_id: Str, now: Moment) -> Worksheet {
     split_point: money_text(plan.split_point),
     payroll_rows_outside_period: state.payroll.count_under(employer_id) - payroll.size,
     claims_outside_period: state.claims.count_under(employer_id) - claims.size,
-    payroll: payroll.map(row => payroll_line(row.0.1, row.0.2, row.1)),
-    claims: claims.map(row => claim_line(state, row.0.1, row.1, plan.split_point)),
+    payroll,
+    claims,
     totals: totals_of(rated),
     mod: rated.mod.map(mod => mod.text()),
   }
@@ -98,7 +110,8 @@ pub fn compute(state: State, employer_id: Str, now: Moment) -> Worksheet {
 
 fn payroll_line(year: Int, class_code: Str, exposure: Exposure) -> PayrollLine {
   claim result.year == year and result.class_code == class_code
-  claim audit.shows_exposure(result, exposure)
+  claim audit.shows_exposure(result, exposure) and audit.is_multiplied_out(result)
+  claim has_expected_losses_of(result, exposure)
 
   expected = expected_losses(exposure)
   PayrollLine {
@@ -115,6 +128,7 @@ fn payroll_line(year: Int, class_code: Str, exposure: Exposure) -> PayrollLine {
 
 fn claim_line(state: State, id: Str, row: Claim, split_point: Money) -> ClaimLine {
   claim result.id == id and audit.shows_claim(result, row, state)
+  claim has_parts_of(result, row.reported_value, split_point)
 
   carrier = state.carriers.get(row.carrier_id) else panic("a claim's carrier exists")
   parts = split(row.reported_value, split_point)
