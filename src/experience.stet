@@ -45,7 +45,9 @@ pub fn claims_of(state: State, employer_id: Str, first_year: Year) -> List<Claim
   }
 
   claim every j in 0..result.size {
-    every i in 0..j { comes_before(result[i], result[j]) }
+    every i in 0..j {
+      comes_before(result[i], result[j]) and result[i].0.1 != result[j].0.1
+    }
   }
 
   rows = state.claims.all().under(employer_id).to_list()

@@ -3,6 +3,7 @@ import json { Json }
 import server/saved_state { Tx }
 import server/store
 import ./figures { Money }
+import ./freshness
 import ./losses { Exposure }
 import ./plan { Bands }
 import ./rating { max_claims, max_payroll_rows }
@@ -50,8 +51,8 @@ pub State is store.Tables
 
 pub const database = saved_state.Database<State>.new()
 
-// Two States that give an employer the same Version give it the same worksheet. The rules below see
-// to that.
+// Two saved States that give an employer the same Version give it the same worksheet. The rules
+// below see to that, as freshness.stet proves.
 pub data Version { employer: Int, plan: Int }
 pub Version is Json
 
@@ -88,7 +89,8 @@ pub State is saved_state.Stored {
     State { plans, employers, payroll, carriers, claims } = after
 
     // These three are what keeps a cached worksheet from going stale, so they're proved for every
-    // route. A table that worksheets come to read needs a line here.
+    // route. A table that worksheets come to read needs a line here, and one in
+    // `freshness.follows`.
     employers_revised = employers.all_changes(
       before.employers,
       (id, _, _) => revision_rose(before, after, id),
@@ -114,6 +116,12 @@ pub State is saved_state.Stored {
     carriers_fixed = carriers.all_old_rows(before.carriers, _ => false)
     kept_carriers_fixed = tx.keeps_rule("a carrier never changes", carriers_fixed)
     proved require kept_carriers_fixed
+
+    // They add up to what freshness.stet relies on. The `if` leaves out the tests that break a rule
+    // on purpose.
+    if not tx.skips_proof {
+      proved require freshness.follows(after, before)
+    }
 
     plan_exists = employers.all_new_values(before.employers, it => it.plan_id, id => plans.has(id))
     tx.guard_rule("an employer's plan exists", plan_exists)

@@ -104,7 +104,7 @@ pub fn compute(state: State, employer_id: Str, now: Moment) -> Worksheet {
     payroll,
     claims,
     totals: totals_of(rated),
-    mod: rated.mod.map(mod => mod.text()),
+    mod: mod_of(rated),
   }
 }
 
@@ -159,3 +159,5 @@ fn totals_of(rated: rating.Rating) -> Totals {
     adjusted_expected: rated.adjusted_expected.text(),
   }
 }
+
+fn mod_of(rated: rating.Rating) -> Text? { rated.mod?.text() }

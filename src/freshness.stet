@@ -1,0 +1,84 @@
+// Why a cached worksheet is never stale. Every change leaves a State that `follows` the one before
+// (see `State.rules`), so any saved State follows all the earlier ones. If two of those give an
+// employer the same Version, they give it the same worksheet.
+part proofs/freshness
+
+import ./experience { claims_of, comes_before, payroll_of }
+import ./state { State, Year }
+import ./worksheet { compute }
+
+pub spec fn follows(later: State, earlier: State) -> Bool {
+  employers_follow = every id: Text {
+    if earlier.employers.row(id) is some(was) {
+      later.employers.row(id) is some(now) and (was.revision < now.revision or now == was)
+    }
+  }
+
+  payroll_follows = every key: (Text, Int, Text) {
+    later.payroll.row(key) == earlier.payroll.row(key) or is_revised(later, earlier, key.0)
+  }
+
+  claims_follow = every key: (Text, Text) {
+    later.claims.row(key) == earlier.claims.row(key) or is_revised(later, earlier, key.0)
+  }
+
+  plans_follow = every id: Text {
+    if earlier.plans.row(id) is some(was) {
+      later.plans.row(id) is some(now) and (was.revision < now.revision or now == was)
+    }
+  }
+
+  carriers_stay = every id: Text {
+    if earlier.carriers.row(id) is some(was) { later.carriers.row(id) == was }
+  }
+
+  employers_follow and payroll_follows and claims_follow and plans_follow and carriers_stay
+}
+
+// Whether the employer is new, or has a higher revision.
+spec fn is_revised(later: State, earlier: State, employer_id: Str) -> Bool {
+  was = earlier.employers.row(employer_id) else return true
+  later.employers.row(employer_id) is some(now) and was.revision < now.revision
+}
+
+pub proof fn follows_over_many_changes(first: State, second: State, third: State) {
+  claim follows(first, first)
+  claim if follows(second, first) and follows(third, second) { follows(third, first) }
+}
+
+// Nothing calls this, as it's only here to be proved. If `compute` comes to read something that a
+// Version doesn't cover, this is the proof that fails.
+pub fn same_version_same_worksheet(
+  earlier: State,
+  later: State,
+  employer_id: Str,
+  now: Moment,
+) -> Bool {
+  proved require follows(later, earlier)
+  claim result
+
+  employer = earlier.employers.get(employer_id) else return true
+  if later.version_of(employer_id) != earlier.version_of(employer_id) { return true }
+  proof unfold compute
+  prove later.employers.row(employer_id) == employer
+  prove later.plans.row(employer.plan_id) == earlier.plans.row(employer.plan_id)
+  prove has_same_rows(earlier, later, employer_id)
+  kept = compute(earlier, employer_id, now)
+  fresh = compute(later, employer_id, now)
+  proof same_payroll(earlier, later, employer_id, employer.first_year)
+  proof same_claims(earlier, later, employer_id, employer.first_year)
+  same_counts(earlier, later, employer_id)
+  prove kept.version == fresh.version
+    and kept.employer == fresh.employer
+    and kept.plan == fresh.plan
+    and kept.split_point == fresh.split_point
+  prove kept.payroll == fresh.payroll
+  prove kept.claims.size == fresh.claims.size
+  prove every i in 0..kept.claims.size { kept.claims[i] == fresh.claims[i] }
+  prove kept.claims == fresh.claims
+  prove kept.totals == fresh.totals
+  prove (kept.mod is none) == (fresh.mod is none)
+  prove kept.mod == fresh.mod
+  prove kept.claims_outside_period == fresh.claims_outside_period
+  kept == fresh
+}
