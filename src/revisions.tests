@@ -109,6 +109,35 @@ test "nobody is shown a worksheet from before a revision, however requests overl
   })
 }
 
+test "a revision, a rater's correction and a new split point all count when they overlap" {
+  with_server(() => {
+    office = open_office()
+    Office { admin, plan_id, acme, .. } = office
+    path = office.add_claim("WC-1", 4_000)
+    script = office.script()
+    _ = office.worksheet()
+
+    // Each downloads the worksheet as soon as its own change is saved.
+    _ = simulate(only: [], () => tasks.map_index(3, task => {
+      (saved, cells) = match task {
+        0 => (scenes.revise(script, "WC-1", 9_000), ",9000.00,")
+        1 => (admin.patch(path, `{"year":2025}`), "\n2025,")
+        else => (admin.patch("/plans/{plan_id}", `{"split_point":5000}`), "Split point,,5000.00")
+      }
+
+      expect saved.status() == 200
+      expect admin.get("{acme}/worksheet.csv").body.contains(cells)
+    }))
+
+    expect office.worksheet()
+      .json_at("claims.0")
+      .ends_with(
+        `"year":2025,"carrier":"Mutual","number":"WC-1","reported_value":"9000.00",`
+          + `"primary":"5000.00","excess":"4000.00"}`
+      )
+  })
+}
+
 test "whatever fails, an acknowledged revision is kept and the worksheet matches the claims" {
   with_server(() => {
     office = open_office()
