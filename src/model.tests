@@ -268,6 +268,7 @@ test "each kind of edit agrees with the model" {
     :switch_plan(0, 1),
     :move_split(0, 0),
     :remove_claim(0),
+    :put_payroll(1, 2025, 0, 0),
     :remove_payroll(0, 2023, 1),
     :remove_payroll(0, 2023, 0),
   ])
