@@ -124,11 +124,13 @@ pub State is saved_state.Stored {
     }
 
     plan_exists = employers.all_new_values(before.employers, it => it.plan_id, id => plans.has(id))
-    tx.guard_rule("an employer's plan exists", plan_exists)
+    kept_plan_exists = tx.keeps_rule("an employer's plan exists", plan_exists)
+    proved require kept_plan_exists
 
     carrier_exists =
       claims.all_new_values(before.claims, it => it.carrier_id, id => carriers.has(id))
-    tx.guard_rule("a claim's carrier exists", carrier_exists)
+    kept_carrier_exists = tx.keeps_rule("a claim's carrier exists", carrier_exists)
+    proved require kept_carrier_exists
 
     payroll_fits = payroll.all_changes(
       before.payroll,
