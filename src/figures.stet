@@ -40,7 +40,6 @@ pub fn Figure.text(self) -> Text {
     invariant point + 2 <= end <= digits.size
     invariant value_of_digits(digits[..end], 10) * pow10(digits.size - end) == @units
 
-    proof trailing_zero_is_tenfold(digits, end)
     end -= 1
   }
 
@@ -54,7 +53,6 @@ pub fn Figure.text(self) -> Text {
 pub fn money_text(amount: Money) -> Text {
   claim shows(result, amount.units, 2)
 
-  proof fixed_point_reads_back(amount.units, 2)
   amount.text()
 }
 

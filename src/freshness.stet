@@ -68,6 +68,8 @@ pub fn same_version_same_worksheet(
   proof same_payroll(earlier, later, employer_id, employer.first_year)
   proof same_claims(earlier, later, employer_id, employer.first_year)
   same_counts(earlier, later, employer_id)
+
+  // Part by part, since the prover doesn't manage the whole at once.
   prove kept.version == fresh.version
     and kept.employer == fresh.employer
     and kept.plan == fresh.plan

@@ -14,19 +14,11 @@ proof fn padding_keeps_value(n: Int, width: Int) {
   leading_zeros_add_nothing(width - decimal(n).size, decimal(n))
 }
 
-proof fn trailing_zero_is_tenfold(digits: [u8], end: Int) {
-  require 1 <= end <= digits.size and digits[end - 1] == '0'
-  claim value_of_digits(digits[..end - 1], 10) * pow10(digits.size - end + 1)
-    == value_of_digits(digits[..end], 10) * pow10(digits.size - end)
-}
-
 proof fn point_reads_back(before: [u8], after: [u8]) {
   require before.size >= 1 and after.size <= 16 and are_digits(before) and are_digits(after)
   claim is_number(before + "." + after) and places_in(before + "." + after) == after.size
   claim value_of(before + "." + after)
     == value_of_digits(before + after, 10) * pow10(16 - after.size)
-
-  prove (before + "." + after).find('.') == before.size
 }
 
 proof fn digits_join(high: [u8], low: [u8]) {
@@ -39,9 +31,7 @@ proof fn fixed_point_reads_back(units: Int, places: Int) {
   claim shows(fixed_point_text(units, places), units, places)
 
   (before, after) = (units / pow10(places), units % pow10(places))
-  decimal_back(before)
   padding_keeps_value(after, places)
-  prove zero_padded(after, places).size == places by { cases places == 2 }
   digits_join(decimal(before), zero_padded(after, places))
   point_reads_back(decimal(before), zero_padded(after, places))
 }
