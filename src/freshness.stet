@@ -5,7 +5,7 @@ part proofs/freshness
 
 import ./experience { claims_of, comes_before, payroll_of }
 import ./state { State, Year }
-import ./worksheet { compute }
+import ./worksheet { compute, Worksheet }
 
 pub spec fn follows(later: State, earlier: State) -> Bool {
   employers_follow = every id: Text {
@@ -52,6 +52,7 @@ pub fn same_version_same_worksheet(
   earlier: State,
   later: State,
   employer_id: Str,
+  then: Moment,
   now: Moment,
 ) -> Bool {
   proved require follows(later, earlier)
@@ -63,7 +64,7 @@ pub fn same_version_same_worksheet(
   prove later.employers.row(employer_id) == employer
   prove later.plans.row(employer.plan_id) == earlier.plans.row(employer.plan_id)
   prove has_same_rows(earlier, later, employer_id)
-  kept = compute(earlier, employer_id, now)
+  kept = compute(earlier, employer_id, then)
   fresh = compute(later, employer_id, now)
   proof same_payroll(earlier, later, employer_id, employer.first_year)
   proof same_claims(earlier, later, employer_id, employer.first_year)
@@ -82,5 +83,5 @@ pub fn same_version_same_worksheet(
   prove (kept.mod is none) == (fresh.mod is none)
   prove kept.mod == fresh.mod
   prove kept.claims_outside_period == fresh.claims_outside_period
-  kept == fresh
+  Worksheet { ..kept, computed_at: now } == fresh
 }
