@@ -13,7 +13,8 @@
 ## What must always hold
 1. A claim's primary and excess parts are never negative, and add up exactly to its reported value.
 2. A claim's primary part never exceeds the split point.
-3. A worksheet's totals are the exact sums of its lines. Only the mod is rounded, once, to two
+3. A worksheet has a line for each of the employer's payroll rows and claims in its three years, and
+   no others. Its totals are the exact sums of those lines. Only the mod is rounded, once, to two
    places, with halves rounded up.
 4. Once a revision to a claim is saved, nobody is shown a worksheet that was computed before it.
    The same goes for every other figure behind the worksheet.
@@ -24,6 +25,7 @@
 - An employer's experience period is the three policy years from its `first_year`. Payroll and claims
   of other years are kept but not counted, and the worksheet says how many there are. A year with no
   payroll counts as nothing.
+- A worksheet lists payroll by year and class code, and claims by year and then as they were entered.
 - An employer with no expected losses has a worksheet, but its mod is null.
 - A band applies from exactly its `expected_losses_from`. A plan has 1 to 500, which start at 0 and
   rise.

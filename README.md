@@ -63,26 +63,52 @@ as `?from=`. A script that retries should send an `Idempotency-Key` header.
 
 ## What's checked
 
-**Proved:**
+**Proved of every worksheet that's computed,** reading its figures from their text (src/audit.stet):
+- It has one line for each of the employer's payroll rows and claims in its three years, with the
+  saved figures, and no other lines. It counts the rest as outside the period.
 - A claim's primary and excess parts are never negative and add up to its reported value. The
-  primary part never exceeds the split point, and there's no excess until it reaches it.
-- For any payroll rows and claims, up to an employer's limits, the totals are their exact sums, the
-  band is the one for the expected losses, and the mod is the formula above, rounded once with halves
-  up. None of that can overflow. Picking the employer's rows for the three years, and writing the
-  figures out as JSON and CSV, are only tested.
-- A higher claim never lowers the mod, and an employer with no claims never gets more than 1.00.
-- No route can change a claim, a payroll row, an employer or a plan without raising a revision
-  number of that employer or plan. That a worksheet is looked up by those numbers, and so is never
-  stale, is only tested.
-- A revision adds and removes no claim. It can change only the given carrier's claim with that
-  number, and only its value. Telling the carrier from its key, and that the new value is saved, are
-  only tested.
+  primary part never exceeds the split point of the employer's plan, and there's no excess until it
+  reaches it.
+- A payroll line's expected losses and their parts are exact, and each total is the exact sum of the
+  lines that are shown.
+- The band is the plan's for those expected losses, and the mod is the formula above, rounded once
+  to two places with halves up. It's missing only if no losses are expected.
+- Its JSON reads back as the same worksheet.
 
-The last two assume that the library's store works as it says.
+The arithmetic is proved not to overflow, up to an employer's limits. That a request does get its
+worksheet, in time and in memory, is only tested, and so are the JSON's field names and the CSV.
+
+**Proved of the formula:** a higher claim never lowers the mod, and an employer with no claims never
+gets more than 1.00.
+
+**Proved about stale worksheets** (src/freshness.stet, src/worksheets.stet):
+- However many changes lie between two moments, if an employer's `version` is the same at both, so
+  is its worksheet, apart from `computed_at`. That holds for every route, including later ones.
+- A request for the JSON or the CSV reads the saved data once, and asks the cache for that employer
+  and that version. If there's no entry, it computes one from the same data.
+
+That the cache returns only what was put under that key, and that a read sees every change that has
+been acknowledged, are up to the library, and only tested here.
+
+**Proved about revisions:**
+- A revision is accepted if the carrier has a claim with that number, and refused otherwise. That
+  claim then has the new value. Nothing else changes in any plan, employer, payroll row, carrier or
+  claim, apart from revision numbers.
+- Its reply or refusal depends on no stored data but that carrier's own claims. This says nothing of
+  timing.
+
+Those cover the change itself. Telling the carrier from its key, keeping a key away from every other
+route, and that an acknowledged revision survives a crash, are only tested.
+
+**Proved for every route:** an employer's plan and a claim's carrier exist.
+
+Every proof about saved data assumes that the library's store works as it says.
 
 **Checked at run time:** the range of each figure as it comes in, and on every change, that a
-claim's number is unique, that its carrier and its employer's plan exist, and the limits on rows.
+claim's number is unique, and the limits on rows.
 
-**Tested:** who may use each route, live events, the CSV, and revisions that overlap with readers,
-crashes and disk faults. test/largest.py runs the largest employer through the built server, and
-compares its worksheet with one worked out in fractions.
+**Only tested,** besides what's named above: that a rater's edit saves what was sent, who may use
+each route, live events, and revisions that overlap with readers, other edits, crashes and disk
+faults. src/model.tests compares the JSON, the CSV and the events with a plain model after generated
+edits. test/largest.py runs the largest employer through the built server, and compares its
+worksheet with one worked out in fractions.
