@@ -80,8 +80,7 @@ pub fn same_version_same_worksheet(
   prove every i in 0..kept.claims.size { kept.claims[i] == fresh.claims[i] }
   prove kept.claims == fresh.claims
   prove kept.totals == fresh.totals
-  prove (kept.mod is none) == (fresh.mod is none)
-  prove kept.mod == fresh.mod
+  prove kept.mod == fresh.mod by { cases kept.mod is none }
   prove kept.claims_outside_period == fresh.claims_outside_period
   Worksheet { ..kept, computed_at: now } == fresh
 }

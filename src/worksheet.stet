@@ -5,7 +5,7 @@ part proofs/worksheet
 import json { Json }
 import ./audit
 import ./experience
-import ./figures { Money, money_text, rate_text, value_of }
+import ./figures { Figure, Money, money_text, rate_text, value_of }
 import ./losses { expected_losses, Exposure, split }
 import ./rating
 import ./state { Claim, State, Version }
@@ -104,7 +104,7 @@ pub fn compute(state: State, employer_id: Str, now: Moment) -> Worksheet {
     payroll,
     claims,
     totals: totals_of(rated),
-    mod: mod_of(rated),
+    mod: mod_text(rated.mod),
   }
 }
 
@@ -160,4 +160,4 @@ fn totals_of(rated: rating.Rating) -> Totals {
   }
 }
 
-fn mod_of(rated: rating.Rating) -> Text? { rated.mod?.text() }
+fn mod_text(mod: Figure<2>?) -> Text? { mod?.text() }
