@@ -78,7 +78,6 @@ pub fn same_version_same_worksheet(
   prove kept.payroll == fresh.payroll
   prove kept.claims.size == fresh.claims.size
   prove every i in 0..kept.claims.size { kept.claims[i] == fresh.claims[i] }
-  prove kept.claims == fresh.claims
   prove kept.totals == fresh.totals
   prove kept.mod == fresh.mod by { cases kept.mod is none }
   prove kept.claims_outside_period == fresh.claims_outside_period
