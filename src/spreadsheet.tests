@@ -1,6 +1,6 @@
 import csv
 import server/scenarios
-import ./scenes { open_office, with_server }
+import ./scenes { add_carrier, claim_of, Office, open_office, with_server }
 
 with scenarios
 
@@ -57,5 +57,17 @@ test "a name can't run as a formula or break the download" {
     expect file.status() == 200
     expect file.body.contains("'=1+1") and file.body.contains("'@SUM(1)")
     expect file.body.contains("none: no losses are expected")
+  })
+}
+
+test "a spreadsheet won't turn a carrier into a number, or a claim number into a date" {
+  with_server(() => {
+    Office { admin, plan_id, acme, .. } = open_office()
+    expect admin.patch("/plans/{plan_id}", `{"name":"January 2027"}`).status() == 200
+    body = claim_of(add_carrier(admin, "00123"), "MAR2045", 100)
+    expect admin.post("{acme}/claims", body).status() == 201
+    lines = csv.rows(admin.get("{acme}/worksheet.csv").body, ',').map(cells => cells.join(","))
+    expect lines.has("2024,'MAR2045,100.00,100.00,0.00,'00123,,")
+    expect lines.has("Plan,'January 2027,,,,,,")
   })
 }
