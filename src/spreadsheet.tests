@@ -1,6 +1,9 @@
 import csv
 import server/scenarios
+import ./losses { Exposure }
+import ./plan { Band, Bands }
 import ./scenes { add_carrier, claim_of, Office, open_office, with_server }
+import ./state { Carrier, Claim, ClaimNumber, Employer, Plan, State }
 
 with scenarios
 
@@ -70,4 +73,83 @@ test "a spreadsheet won't turn a carrier into a number, or a claim number into a
     expect lines.has("2024,'MAR2045,100.00,100.00,0.00,'00123,,")
     expect lines.has("Plan,'January 2027,,,,,,")
   })
+}
+
+type Number = Int where 1 <= it <= 28
+type Month = Int where 0 <= it <= 12
+type Casing = as_written | upper | lower
+
+const month_names: [Str] = [
+  "Jan", "February", "Mar", "April", "May", "June", "Jul", "Aug", "Sept", "Sep", "October", "Nov",
+  "December",
+]
+
+// The kinds of text that a spreadsheet runs, or replaces with a value.
+fn altered_texts(n: Number, month: Str) -> List<Text> {
+  [
+    "={n}+1",
+    "@SUM({n})",
+    "-{n}+A1",
+    "00{n}",
+    "{n}E5",
+    "{n}.50",
+    "{n}%",
+    "{n}00000000000000001",
+    "True",
+    "3-{n}",
+    "3/{n}/2024",
+    "{month}{n}",
+    "{month}-{2000 + n}",
+    "{n}{month}",
+    "{n}-{month}-24",
+    "{month} {n}, 2027",
+    "1:{n.zero_pad(2)}",
+    "{n % 12 + 1}Pm",
+    "{month} {n} 9:30 Am",
+  ]
+}
+
+// The cells of a worksheet that has this text wherever a person can enter it, and in how many
+// places that is.
+fn cells_with_names(text: Str) -> (List<Text>, Int) {
+  var state = State {}
+  bands: Bands = [Band { expected_losses_from: 0, weighting: 0.1, ballast: 1_000 }]
+  state.plans.insert("plan", Plan { name: text, split_point: 15_000, bands })
+  state.employers.insert("acme", Employer { name: text, plan_id: "plan", first_year: 2023 })
+  state.carriers.insert("mutual", Carrier { name: text })
+  exposure = Exposure { payroll: 1_000, expected_loss_rate: 1, discount_ratio: 0.4 }
+  state.payroll.insert(("acme", 2023, text), exposure)
+  number: ClaimNumber = if text.has(' ') { "X" } else { text }
+  row = Claim { carrier_id: "mutual", number, year: 2023, reported_value: 500 }
+  state.claims.insert(("acme", "0"), row)
+
+  var file = of(worksheet.compute(state, "acme", Moment.epoch()))
+  (
+    csv.rows(file.take_text(), ',').flat_map(cells => copy cells),
+    if number == text { 5 } else { 4 },
+  )
+}
+
+test "no name or code, in any column, is left for a spreadsheet to alter" (
+  n: Number,
+  month: Month,
+  casing: Casing,
+) {
+  for written in altered_texts(n, month_names[month]) {
+    text = match casing {
+      :as_written => copy written
+      :upper => written.upper_ascii()
+      :lower => written.lower_ascii()
+    }
+
+    (cells, places) = cells_with_names(text)
+    expect cells.filter(cell => csv.unescape_formula(cell) == text)
+      == List.filled(places, "'{text}")
+  }
+}
+
+test "an ordinary name or code is left as it is" {
+  text = each("8810", "0042A", "WC-2024-17", "MARKEL-12", "21st Century", "May", "May & Sons 2")
+  (cells, places) = cells_with_names(text)
+  expect cells.count(cell => cell == text) == places
 }
