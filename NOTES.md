@@ -44,5 +44,5 @@
   `computed_at`.
 - Plans, employers and carriers can't be deleted, and a carrier can't be renamed.
 - A carrier's key works until the admin revokes it.
-- In the CSV, a name or code that a spreadsheet would run or alter, such as class 0042, has a `'`
-  before it.
+- In the CSV, a name or code that a spreadsheet would run or alter, such as class 0042 or claim
+  MAR12, has a `'` before it. Only English months are known.

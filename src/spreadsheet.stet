@@ -4,12 +4,10 @@ import ./worksheet { Worksheet }
 
 const columns = 8
 
-// Labels and years go in the first column, names and codes in the second, and figures after those.
-// Only the second is protected from being read as a number, which would turn class 0042 into 42.
 pub fn of(sheet: Worksheet) -> csv.Writer {
-  var out = csv.Writer.for_people(',', [:general, :words])
-  add_row(edit out, ["Employer", sheet.employer])
-  add_row(edit out, ["Plan", sheet.plan])
+  var out = csv.Writer.for_people(',')
+  add_row(edit out, ["Employer", sheet.employer], names_at: [1])
+  add_row(edit out, ["Plan", sheet.plan], names_at: [1])
   add_row(edit out, ["Experience period", "{sheet.first_year} to {sheet.last_year}"])
   add_row(edit out, ["Computed at", "{sheet.computed_at}"])
   add_figure(edit out, "Split point", sheet.split_point)
@@ -28,16 +26,20 @@ fn add_payroll(edit out: csv.Writer, sheet: Worksheet) {
     "Expected primary", "Expected excess",
   ])
   for line in sheet.payroll {
-    add_row(edit out, [
-      "{line.year}",
-      line.class_code,
-      line.payroll,
-      line.expected_loss_rate,
-      line.discount_ratio,
-      line.expected_losses,
-      line.expected_primary,
-      line.expected_excess,
-    ])
+    add_row(
+      edit out,
+      [
+        "{line.year}",
+        line.class_code,
+        line.payroll,
+        line.expected_loss_rate,
+        line.discount_ratio,
+        line.expected_losses,
+        line.expected_primary,
+        line.expected_excess,
+      ],
+      names_at: [1],
+    )
   }
 
   totals = sheet.totals
@@ -57,14 +59,11 @@ fn add_payroll(edit out: csv.Writer, sheet: Worksheet) {
 fn add_claims(edit out: csv.Writer, sheet: Worksheet) {
   add_row(edit out, ["Year", "Claim number", "Reported value", "Primary", "Excess", "Carrier"])
   for line in sheet.claims {
-    add_row(edit out, [
-      "{line.year}",
-      line.number,
-      line.reported_value,
-      line.primary,
-      line.excess,
-      line.carrier,
-    ])
+    add_row(
+      edit out,
+      ["{line.year}", line.number, line.reported_value, line.primary, line.excess, line.carrier],
+      names_at: [1, 5],
+    )
   }
 
   totals = sheet.totals
@@ -93,9 +92,36 @@ fn add_figure(edit out: csv.Writer, label: Str, figure: Str) {
   add_row(edit out, [label, "", figure])
 }
 
-// Every row is as wide as the widest, since some readers insist on that.
-fn add_row(edit out: csv.Writer, cells: [Str]) {
-  for cell in cells { out.write_cell(cell) }
-  for _ in cells.size..columns { out.write_cell("") }
-  out.end_row()
+// Every row is as wide as the widest, since some readers insist on that. `names_at` lists the cells
+// that hold a name or a code, which a spreadsheet mustn't take for a number or a date.
+fn add_row(edit out: csv.Writer, cells: [Str], names_at: [Int] = []) {
+  row = List.filled_by(columns, at => Text(cells.get(at) else ""))
+  formats = List.filled_by(columns, at => if names_at.has(at) {
+    format_of_name(row[at])
+  } else {
+    csv.ColumnFormat.general
+  })
+
+  out.write_row_with_nulls(row, [false; columns], formats)  // Only this takes a row's own formats.
+}
+
+// :words protects 0042 but not MAR12. :codes protects both, but would also put a ' before every
+// claim number like WC-1, and Excel shows it.
+fn format_of_name(name: Str) -> csv.ColumnFormat {
+  words = name.split_in(non_letters).filter(word => not word.is_empty())
+  if not words.is_empty() and words.all(word => is_date_word(word)) { :codes } else { :words }
+}
+
+const non_letters = ascii_set_where(c => not c.is_letter())
+
+const months: [Str] = [
+  "january", "february", "march", "april", "may", "june", "july", "august", "september", "october",
+  "november", "december",
+]
+
+fn is_date_word(word: Str) -> Bool {
+  lower = word.lower_ascii()
+  lower == "am"
+    or lower == "pm"
+    or (lower.size >= 3 and months.any(month => month.starts_with(lower)))
 }
