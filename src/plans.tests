@@ -43,3 +43,17 @@ test "a change to a plan keeps the fields that it leaves out, and is checked lik
     expect admin.get("/plans").int_at("items.0.bands.size") == 2
   })
 }
+
+test "a plan of 500 bands is accepted when its JSON is indented" {
+  with_server(() => {
+    bands = List.filled_by(500, at => """
+              \{
+                  "expected_losses_from": "{at * 25_000}.00",
+                  "weighting": "0.1234",
+                  "ballast": "{100_000 + at * 2_500}.00"
+              }
+      """)
+    body = `{"name": "2027", "split_point": 18500, "bands": [` + bands.join(",\n") + "]}"
+    expect log_in("admin").post("/plans", body).status() == 201
+  })
+}
