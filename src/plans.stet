@@ -9,10 +9,14 @@ import ./plan { Bands }
 import ./state { database, Name, Plan }
 
 pub fn add_routes(edit router: http.Router<Text>) {
-  router.write("POST /plans", create)
   router.read("GET /plans", list)
   router.read("GET /plans/:id", show)
-  router.write("PATCH /plans/:id", change)
+
+  // 500 bands take up to about 100 KB when they're indented.
+  router.with(http.Options { max_body: 131_072 }, group => {
+    group.write("POST /plans", create)
+    group.write("PATCH /plans/:id", change)
+  })
 }
 
 data PlanFields is Json { name: Name, split_point: Money, bands: Bands }
