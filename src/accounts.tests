@@ -36,3 +36,11 @@ test "a rater can replace the password that the admin chose" {
     expect anonymous().post("/login", `{"name":"ann","password":"only ann knows"}`).status() == 200
   })
 }
+
+test "a rater is listed just as they're shown when they're added" {
+  with_server(() => {
+    admin = scenes.log_in("admin")
+    added = admin.post("/raters", `{"name":"ann","password":"ann password"}`)
+    expect admin.get("/raters").json_at("items.1") == added.body
+  })
+}
