@@ -53,8 +53,25 @@ fn add_rater(admin: Staff<Text>, request: Request, new: NewRater) -> Response {
   })
 }
 
-fn list_raters(_: Staff<Text>, wanted: Wanted) -> Page<Member> {
-  paging.reply(database.members().list(wanted.from, wanted.limit))
+// The same fields as in `Member.to_response`. A Member's own JSON is its saved form.
+data RaterReply is Json {
+  id: Text,
+  name: Text,
+  role: Int,
+  disabled: Bool,
+  invited: Bool,
+  guest: Bool,
+  unconfirmed: Bool,
+}
+
+fn reply(member: Member) -> RaterReply {
+  Member { id, name, role, disabled, invited, guest, unconfirmed } = member
+  RaterReply { id, name, role, disabled, invited, guest, unconfirmed }
+}
+
+fn list_raters(_: Staff<Text>, wanted: Wanted) -> Page<RaterReply> {
+  page = database.members().list(wanted.from, wanted.limit)
+  Page { items: page.items.map(member => reply(member)), next: page.next }
 }
 
 fn remove_rater(admin: Staff<Text>, request: Request, id: Str) -> Response {
