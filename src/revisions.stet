@@ -19,21 +19,13 @@ pub data Revision is Json { number: ClaimNumber, reported_value: Money }
 fn report(script: SignedIn<Text>, request: Request, revision: Revision) -> Response {
   database.write(request, script, (state, tx) => {
     carrier_id = api_keys.team_of(tx.members, script) else fail error.forbidden()
-    answer(edit state, carrier_id, revision)
+    revise(edit state, carrier_id, revision)
   })
 }
 
-// Keep all that makes the reply in here, since this is what `reply_hides_the_rest` covers.
-fn answer(edit state: State, carrier_id: Str, revision: Revision) -> Response {
-  if not revise(edit state, carrier_id, revision) {
-    fail error.not_found("you have no claim with that number")
-  }
-
-  http.json_of(200, revision)
-}
-
-// Returns false if this carrier has no claim with that number.
-fn revise(edit state: State, carrier_id: Str, revision: Revision) -> Bool {
+// Keep the whole change and all that makes the reply in here, since this is what the claims and
+// `reply_hides_the_rest` cover.
+fn revise(edit state: State, carrier_id: Str, revision: Revision) -> Response {
   // No claim is added or removed. Only this carrier's claim with this number changes, and only in
   // its value.
   claim every key: (Text, Text) {
@@ -48,19 +40,22 @@ fn revise(edit state: State, carrier_id: Str, revision: Revision) -> Bool {
   // It's accepted whenever there's such a claim, and that claim then has the new value.
   claim every key: (Text, Text) {
     if (old state).claims.row(key) is some(was) and is_named(was, carrier_id, revision) {
-      result and state.claims.row(key)?.reported_value == revision.reported_value
+      succeeds and state.claims.row(key)?.reported_value == revision.reported_value
     }
   }
 
-  // The reply doesn't depend on any other carrier's claims.
-  claim if result {
+  // It's refused otherwise.
+  claim if succeeds {
     any key: (Text, Text) {
       (old state).claims.row(key) is some(was) and is_named(was, carrier_id, revision)
     }
   }
 
+  // The reply only repeats what was sent.
+  claim if succeeds { identical(result, http.json_of(200, revision)) }
+
   // Nothing else changes, but for the revision number of that claim's employer.
-  claim if not result { identical(state, old state) }
+  claim if fails { identical(state, old state) }
   claim identical(state.plans, old state.plans)
     and identical(state.payroll, old state.payroll)
     and identical(state.carriers, old state.carriers)
@@ -71,10 +66,17 @@ fn revise(edit state: State, carrier_id: Str, revision: Revision) -> Bool {
     }
   }
 
+  claim every id: Text {
+    state.employers.row(id) == (old state).employers.row(id) or any claim_id: Text {
+      state.claims.row((id, claim_id)) != (old state).claims.row((id, claim_id))
+    }
+  }
+
   number = (Text(carrier_id), revision.number.upper_ascii())
-  ((employer_id, id), row) = state.claims.find(it => it.number, number) else return false
+  ((employer_id, id), row) = state.claims.find(it => it.number, number)
+    else fail error.not_found("you have no claim with that number")
   state.save_claim(employer_id, id, Claim { ..row, reported_value: revision.reported_value })
-  true
+  http.json_of(200, revision)
 }
 
 spec fn is_named(row: Claim, carrier_id: Str, revision: Revision) -> Bool {
@@ -109,5 +111,5 @@ spec fn is_theirs(row: Claim?, carrier_id: Str) -> Bool {
 type Outcome = replied(Response) | refused(error.Error)
 
 fn outcome_of(edit state: State, carrier_id: Str, revision: Revision) -> Outcome {
-  :replied(answer(edit state, carrier_id, revision) catch refusal { return :refused(refusal) })
+  :replied(revise(edit state, carrier_id, revision) catch refusal { return :refused(refusal) })
 }
