@@ -59,7 +59,9 @@ api $ACME/worksheet.csv            # The last row has the mod, 1.06.
 
 The admin is a rater too. Send figures as numbers or strings. A worksheet's are always strings, so
 that no reader rounds them. Lists other than keys come in pages: pass `?limit=`, and a page's `next`
-as `?from=`. A script that retries should send an `Idempotency-Key` header.
+as `?from=`. A script that retries should send an `Idempotency-Key` header. Two reads of a worksheet
+that overlap may finish in either order, so keep the one with the higher `version`, comparing
+`employer` and then `plan`.
 
 ## What's checked
 
@@ -93,7 +95,7 @@ been acknowledged, are up to the library, and only tested here.
 **Proved about revisions:**
 - A revision is accepted if the carrier has a claim with that number, and refused otherwise. That
   claim then has the new value. Nothing else changes in any plan, employer, payroll row, carrier or
-  claim, apart from revision numbers.
+  claim, apart from its employer's revision number.
 - Its reply or refusal depends on no stored data but that carrier's own claims. This says nothing of
   timing.
 
