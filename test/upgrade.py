@@ -1,0 +1,53 @@
+#!/usr/bin/env python3
+"""Starts the built server on data that the release before dated claims saved.
+
+That release wrote old_data/, so don't write it again with a later one. It has README.md's plan, and
+Acme with 2,500,000 of payroll in each of its years. Two carriers are both named Mutual, and each has
+a key and a claim WC-1 of 65,000. This isn't a scene, since the saved password fails in one.
+"""
+import contextlib, http.client, json, os, pathlib, shutil, subprocess
+
+ADMIN = {"name": "admin", "password": "admin password"}
+KEYS = ["key_3bf92e2d8e4117e3d718e1953588be3e", "key_35ad5d7a44358e9edcdb6fa15fb27e1c"]
+
+
+@contextlib.contextmanager
+def server(admin, **settings):
+    env = dict(os.environ, DATA="data", ADMIN_NAME=admin["name"], ADMIN_PASSWORD=admin["password"], **settings)
+    with open("server.log", "a") as log:
+        process = subprocess.Popen([env["PROGRAM"]], env=env, stdout=subprocess.PIPE, stderr=log)
+    try:
+        assert process.stdout.readline(), "the server didn't start"
+        yield
+    finally:
+        process.kill()
+        process.wait()
+
+
+def call(token, method, path, body=None, status=200):
+    headers = {"content-type": "application/json"}
+    if token:
+        headers["authorization"] = f"Bearer {token}"
+    with contextlib.closing(http.client.HTTPConnection("127.0.0.1", os.environ["PORT"], timeout=60)) as connection:
+        connection.request(method, path, body and json.dumps(body), headers)
+        reply = connection.getresponse()
+        text = reply.read()
+    assert reply.status == status, (method, path, reply.status, text)
+    return text and json.loads(text)
+
+
+shutil.copytree(pathlib.Path(__file__).parent / "old_data", "data")
+
+with server(ADMIN):
+    admin = call(None, "POST", "/login", ADMIN)["token"]
+    acme = "/employers/" + call(admin, "GET", "/employers")["items"][0]["id"]
+    sheet = call(admin, "GET", f"{acme}/worksheet")
+    assert (sheet["mod"], sheet["totals"]["adjusted_actual"]) == ("1.06", "105500.00")
+    assert sheet["version"] == {"employer": 6, "plan": 1}
+
+    call(KEYS[0], "POST", "/revisions", {"number": "WC-1", "reported_value": 1000})
+    call(KEYS[1], "POST", "/revisions", {"number": "WC-1", "reported_value": 2000})
+
+with server(ADMIN):
+    lines = call(admin, "GET", f"{acme}/worksheet")["claims"]
+    assert [line["reported_value"] for line in lines] == ["1000.00", "2000.00"]
