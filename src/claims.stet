@@ -1,11 +1,13 @@
 // The routes by which raters enter and correct an employer's claims.
 import error
 import json { Json }
+import time { Date }
 import server/http { Created, Reply, Request, Response, SignedIn }
 import server/verbs { Verbs }
 import ./figures { Money }
 import ./paging { Page, Wanted }
 import ./state { Claim, ClaimNumber, database, State, Year }
+import ./valuation
 
 pub fn add_routes(edit router: http.Router<Text>) {
   router.read("GET /employers/:id/claims", list)
@@ -19,26 +21,42 @@ data ClaimFields is Json {
   number: ClaimNumber,
   year: Year,
   reported_value: Money,
+  valued_on: Date?,
 }
 
-data ClaimReply is Json {
+data ClaimReply {
   id: Text,
   carrier_id: Text,
   number: Text,
   year: Int,
   reported_value: Money,
+  valued_on: Date?,
 }
+
+ClaimReply is Json { writes_null = true }
 
 fn reply(id: Str, row: Claim) -> ClaimReply {
-  Claim { carrier_id, number, year, reported_value } = row
-  ClaimReply { id, carrier_id, number, year, reported_value }
+  Claim { carrier_id, number, year, reported_value, valued_on } = row
+  ClaimReply { id, carrier_id, number, year, reported_value, valued_on }
 }
 
-fn save(edit state: State, employer_id: Str, id: Str, fields: ClaimFields) -> ClaimReply {
-  ClaimFields { carrier_id, number, year, reported_value } = fields
-  row = Claim { carrier_id, number, year, reported_value }
+fn save(
+  edit state: State,
+  employer_id: Str,
+  id: Str,
+  fields: ClaimFields,
+  now: Moment,
+) -> ClaimReply {
+  ClaimFields { carrier_id, number, year, reported_value, valued_on } = fields
+  row = Claim { carrier_id, number, year, reported_value, valued_on }
   _ = error.found(state.employers.get(employer_id))
   _ = error.check_field("carrier_id", state.carriers.get(carrier_id), "isn't a carrier")
+
+  // A date that's kept isn't checked again, since the clock may have been set back.
+  if valued_on != state.claims.get((employer_id, id))?.valued_on {
+    valuation.check_date(valued_on, now)
+  }
+
   if state.claims.has_conflict((employer_id, id), row) {
     fail error.conflict("this carrier already has a claim with that number", code: "number_taken")
   }
@@ -57,7 +75,7 @@ fn list(_: SignedIn<Text>, request: Request, id: Str, wanted: Wanted) -> Page<Cl
 
 fn create(caller: SignedIn<Text>, request: Request, id: Str, fields: ClaimFields) -> Response {
   database.write(request, caller, (state, tx) => {
-    Created(save(edit state, id, tx.new_id(), fields)).respond()
+    Created(save(edit state, id, tx.new_id(), fields, tx.now)).respond()
   })
 }
 
@@ -70,11 +88,11 @@ fn change(
   claim_id: Str,
   patch: http.Patch<ClaimFields>,
 ) -> Response {
-  database.write(request, caller, (state, _) => {
-    Claim { carrier_id, number, year, reported_value } =
+  database.write(request, caller, (state, tx) => {
+    Claim { carrier_id, number, year, reported_value, valued_on } =
       error.found(state.claims.get((id, claim_id)))
-    fields = patch.applied_to(ClaimFields { carrier_id, number, year, reported_value })
-    http.json_of(200, save(edit state, id, claim_id, fields))
+    fields = patch.applied_to(ClaimFields { carrier_id, number, year, reported_value, valued_on })
+    http.json_of(200, save(edit state, id, claim_id, fields, tx.now))
   })
 }
 

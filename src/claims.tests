@@ -27,6 +27,27 @@ test "a rater enters, corrects and removes a claim" {
   })
 }
 
+test "a rater gives a claim a date, keeps it, moves it back and clears it" {
+  with_server(() => {
+    office = open_office()
+    Office { admin, carrier_id, acme, .. } = office
+    expect admin.post("{acme}/claims", claim_of(carrier_id, "WC-1", 1)).json_at("valued_on")
+      == "null"
+
+    dated = claim_of(carrier_id, "WC-2", 1).replace("}", `,"valued_on":"2026-12-15"}`)
+    added = admin.post("{acme}/claims", dated)
+    expect added.text_at("valued_on") == "2026-12-15"
+    for (change, date) in [
+      (`{"year":2025}`, `"2026-12-15"`),
+      (`{"valued_on":"2026-09-30"}`, `"2026-09-30"`),
+      (`{"valued_on":null}`, "null"),
+    ] {
+      expect admin.patch("{acme}/claims/{added.text_at("id")}", change).json_at("valued_on") == date
+      expect admin.get("{acme}/claims").json_at("items.1.valued_on") == date
+    }
+  })
+}
+
 test "a carrier's claim number can be entered only once, for any employer" {
   with_server(() => {
     office = open_office()

@@ -1,5 +1,6 @@
 // The stored data, and the rules that every change to it has to follow.
 import json { Json }
+import time { Date }
 import server/saved_state { Tx }
 import server/store
 import ./figures { Money }
@@ -7,6 +8,7 @@ import ./freshness
 import ./losses { Exposure }
 import ./plan { Bands }
 import ./rating { max_claims, max_payroll_rows }
+import ./valuation
 
 pub type Name = Text
   where not it.is_blank() and it.char_count() <= 200, "must be 1 to 200 characters"
@@ -26,7 +28,13 @@ pub type ClaimNumber = Text
   where 1 <= it.size <= 64 and it.bytes.all(b => b is '!'..='~'),
     "must be 1 to 64 ASCII letters, digits or signs, with no spaces"
 
-pub data Claim { carrier_id: Text, number: ClaimNumber, year: Year, reported_value: Money }
+pub data Claim {
+  carrier_id: Text,
+  number: ClaimNumber,
+  year: Year,
+  reported_value: Money,
+  valued_on: Date? = none,
+}
 
 pub data ClaimIndexes { number: store.Index<(Text, Text)> }
 
@@ -131,6 +139,14 @@ pub State is saved_state.Stored {
       claims.all_new_values(before.claims, it => it.carrier_id, id => carriers.has(id))
     kept_carrier_exists = tx.keeps_rule("a claim's carrier exists", carrier_exists)
     proved require kept_carrier_exists
+
+    dates_in_time = claims.all_new_values(
+      before.claims,
+      it => it.valued_on,
+      date => not valuation.is_too_far_ahead(date, tx.now),
+    )
+    kept_dates_in_time = tx.keeps_rule("a claim isn't dated after tomorrow", dates_in_time)
+    proved require kept_dates_in_time
 
     payroll_fits = payroll.all_changes(
       before.payroll,

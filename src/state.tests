@@ -65,6 +65,16 @@ test "no row is left pointing at nothing" {
   }) == "an employer's plan exists"
 }
 
+fn date_claim(edit state: State, date: Str) {
+  state.save_claim("acme", "0", Claim { ..claim_of("mutual", 0), valued_on: Date.parse(date) })
+}
+
+test "no claim is given a date after tomorrow" {
+  expect broken_by(state => date_claim(edit state, "1970-01-02")) is none
+  expect broken_by(state => date_claim(edit state, "1970-01-03"))
+    == "a claim isn't dated after tomorrow"
+}
+
 fn fill_payroll(edit state: State, rows: Int) {
   for code in 1..rows { state.payroll.insert(("acme", 2023, "{code}"), exposure) }
   state.mark_changed("acme")

@@ -44,6 +44,7 @@ with server(ADMIN):
     sheet = call(admin, "GET", f"{acme}/worksheet")
     assert (sheet["mod"], sheet["totals"]["adjusted_actual"]) == ("1.06", "105500.00")
     assert sheet["version"] == {"employer": 6, "plan": 1}
+    assert [row["valued_on"] for row in call(admin, "GET", f"{acme}/claims")["items"]] == [None, None]
 
     call(KEYS[0], "POST", "/revisions", {"number": "WC-1", "reported_value": 1000})
     call(KEYS[1], "POST", "/revisions", {"number": "WC-1", "reported_value": 2000})
