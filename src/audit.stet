@@ -86,6 +86,7 @@ pub spec fn has_claims_of(sheet: Worksheet, state: State, employer_id: Str) -> B
 pub spec fn shows_claim(line: ClaimLine, row: Claim, state: State) -> Bool {
   line.year == row.year
     and line.number == row.number
+    and line.valued_on == row.valued_on
     and state.carriers.row(row.carrier_id) is some(carrier)
     and line.carrier == carrier.name
     and shows(line.reported_value, row.reported_value.units, 2)

@@ -57,11 +57,22 @@ fn add_payroll(edit out: csv.Writer, sheet: Worksheet) {
 }
 
 fn add_claims(edit out: csv.Writer, sheet: Worksheet) {
-  add_row(edit out, ["Year", "Claim number", "Reported value", "Primary", "Excess", "Carrier"])
+  add_row(edit out, [
+    "Year", "Claim number", "Reported value", "Primary", "Excess", "Carrier", "Valued on",
+  ])
   for line in sheet.claims {
+    valued_on = line.valued_on.map(date => "{date}") else ""
     add_row(
       edit out,
-      ["{line.year}", line.number, line.reported_value, line.primary, line.excess, line.carrier],
+      [
+        "{line.year}",
+        line.number,
+        line.reported_value,
+        line.primary,
+        line.excess,
+        line.carrier,
+        valued_on,
+      ],
       names_at: [1, 5],
     )
   }

@@ -10,7 +10,8 @@ with scenarios
 test "the download has every figure, as of the latest revision" {
   with_server(() => {
     office = open_office()
-    _ = office.enter_sample()
+    largest = office.enter_sample()
+    expect office.admin.patch(largest, `{"valued_on":"2026-11-30"}`).status() == 200
     _ = office.add_claim("OLD-1", 100, year: 2020)
     path = "{office.acme}/worksheet.csv"
     expect office.admin.get(path).contains("Experience mod,,1.05")
@@ -33,10 +34,10 @@ test "the download has every figure, as of the latest revision" {
       Total,,,,,75000.00,30000.00,45000.00
       Rows outside the period,,0,,,,,
       ,,,,,,,
-      Year,Claim number,Reported value,Primary,Excess,Carrier,,
+      Year,Claim number,Reported value,Primary,Excess,Carrier,Valued on,
       2023,WC-1,4000.00,4000.00,0.00,Mutual,,
       2024,WC-2,15000.00,15000.00,0.00,Mutual,,
-      2025,WC-3,165000.00,15000.00,150000.00,Mutual,,
+      2025,WC-3,165000.00,15000.00,150000.00,Mutual,2026-11-30,
       Total,,184000.00,34000.00,150000.00,,,
       Claims outside the period,,1,,,,,
       ,,,,,,,

@@ -3,6 +3,7 @@
 part proofs/worksheet
 
 import json { Json }
+import time { Date }
 import ./audit
 import ./experience
 import ./figures { Figure, Money, money_text, rate_text, value_of }
@@ -21,7 +22,7 @@ pub data PayrollLine is Json {
   expected_excess: Text,
 }
 
-pub data ClaimLine is Json {
+pub data ClaimLine {
   id: Text,
   year: Int,
   carrier: Text,
@@ -29,7 +30,10 @@ pub data ClaimLine is Json {
   reported_value: Text,
   primary: Text,
   excess: Text,
+  valued_on: Date?,
 }
+
+pub ClaimLine is Json { writes_null = true }
 
 pub data Totals is Json {
   expected_losses: Text,
@@ -140,6 +144,7 @@ fn claim_line(state: State, id: Str, row: Claim, split_point: Money) -> ClaimLin
     reported_value: money_text(row.reported_value),
     primary: money_text(parts.primary),
     excess: money_text(parts.excess),
+    valued_on: row.valued_on,
   }
 }
 

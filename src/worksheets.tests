@@ -15,7 +15,7 @@ test "a worksheet shows each line's figures, the totals and the mod" {
         + `"expected_primary":"10000.00","expected_excess":"15000.00"}`
     expect sheet.json_at("claims.2").ends_with(
       `"year":2025,"carrier":"Mutual","number":"WC-3","reported_value":"65000.00",`
-        + `"primary":"15000.00","excess":"50000.00"}`
+        + `"primary":"15000.00","excess":"50000.00","valued_on":null}`
     )
     expect sheet.json_at("totals")
       == `{"expected_losses":"75000.00","expected_primary":"30000.00",`
@@ -103,6 +103,25 @@ test "each kind of change shows in the next worksheet" {
       expect admin.call(method, path, body).status() < 300
       expect office.worksheet().text_at("mod") == mod
     }
+  })
+}
+
+test "a new date alone refreshes the worksheet, and leaves the mod" {
+  with_server(() => {
+    office = open_office()
+    largest = office.enter_sample()
+    totals = office.worksheet().json_at("totals")
+    live = office.admin.stream("{office.acme}/worksheet/changes")
+    expect live.read_for(2s).size == 1
+    for date in [`"2026-11-30"`, "null"] {
+      expect office.admin.patch(largest, "\{\"valued_on\":{date}}").status() == 200
+      expect live.read_for(2s).size == 1
+      sheet = office.worksheet()
+      expect sheet.json_at("claims.2.valued_on") == date
+      expect sheet.json_at("totals") == totals and sheet.text_at("mod") == "1.05"
+    }
+
+    live.close()
   })
 }
 

@@ -51,4 +51,4 @@ with server(ADMIN):
 
 with server(ADMIN):
     lines = call(admin, "GET", f"{acme}/worksheet")["claims"]
-    assert [line["reported_value"] for line in lines] == ["1000.00", "2000.00"]
+    assert [(line["reported_value"], line["valued_on"]) for line in lines] == [("1000.00", None), ("2000.00", None)]
