@@ -27,7 +27,7 @@ test "each route takes its largest figures, however the JSON is indented" {
     employer = "\{\"name\":{name},\"plan_id\":\"{plan_id}\",\"first_year\":2023}"
     payroll =
       "\{\"payroll\":{amount},\"expected_loss_rate\":\"1000.0000\",\"discount_ratio\":\"1.0000\"}"
-    revision = "\"number\":{number},\"reported_value\":{amount}"
+    revision = "\"number\":{number},\"reported_value\":{amount},\"valued_on\":\"2026-11-30\""
     row = "\{\"carrier_id\":\"{carrier_id}\",\"year\":2023,{revision}}"
     for (caller, method, path, body, status) in [
       (admin, "POST", "/plans", largest_plan(), 201),

@@ -16,13 +16,23 @@ type Year = Int where 2022 <= it <= 2026
 type Cents = Int where 0 <= it <= 5_000_000
 type Thousands = Int where 0 <= it <= 9_000
 
+type Month = Int where 10 <= it <= 12  // A claim is valued on its first day, in 2026.
+
 type Edit =
   | put_payroll(employer: Which, year: Year, code: Which, payroll: Thousands)
   | remove_payroll(employer: Which, year: Year, code: Which)
-  | add_claim(employer: Which, carrier: Which, number: Which, year: Year, value: Cents)
+  | add_claim(
+    employer: Which,
+    carrier: Which,
+    number: Which,
+    year: Year,
+    value: Cents,
+    month: Month?,
+  )
   | correct_claim(at: Which, carrier: Which, number: Which, year: Year)
+  | date_claim(at: Which, month: Month?)
   | remove_claim(at: Which)
-  | revise(carrier: Which, number: Which, value: Cents)
+  | revise(carrier: Which, number: Which, value: Cents, month: Month?)
   | move_period(employer: Which, first_year: Year)
   | switch_plan(employer: Which, plan: Which)
   | move_split(plan: Which, split_point: Cents)
@@ -31,7 +41,16 @@ type Edit =
 type Edits = List<Edit> where it.size <= 12
 
 data ModelRow { employer: Int, year: Int, code: Int, dollars: Int }
-data ModelClaim { id: Text, employer: Int, carrier: Int, number: Int, year: Int, cents: Int }
+
+data ModelClaim {
+  id: Text,
+  employer: Int,
+  carrier: Int,
+  number: Int,
+  year: Int,
+  cents: Int,
+  month: Int?,
+}
 
 data Model {
   split_points: List<Int> = [1_500_000, 1_500_000],
@@ -67,6 +86,10 @@ fn set_up() -> Server {
 
 fn in_dollars(cents: Int) -> Text { "{cents / 100}.{(cents % 100).zero_pad(2)}" }
 
+fn date_in(month: Int?) -> Text? { month.map(number => "2026-{number}-01") }
+
+fn date_json(month: Int?) -> Text { date_in(month).map(date => json.quote(date)) else "null" }
+
 fn Model.find_claim(self, carrier: Int, number: Int) -> Int? {
   @claims.find_where(it => it.carrier == carrier and it.number == number)
 }
@@ -88,18 +111,27 @@ fn Model.apply(edit self, server: Server, change: Edit) {
       expect rater.delete("{employer_paths[employer]}/payroll/{year}/c{code}").status()
         == if @payroll.size < rows { 204 } else { 404 }
     }
-    :add_claim(employer, carrier, number, year, cents) => {
+    :add_claim(employer, carrier, number, year, cents, month) => {
       body = json.object()
         .put("carrier_id", carrier_ids[carrier])
         .put("number", "WC-{number}")
         .put("year", year)
         .put("reported_value", in_dollars(cents))
+        .put("valued_on", date_in(month))
         .finish()
       reply = rater.post("{employer_paths[employer]}/claims", body)
       is_free = @find_claim(carrier, number) is none
       expect reply.status() == if is_free { 201 } else { 409 }
       if is_free {
-        @claims.push(ModelClaim { id: reply.text_at("id"), employer, carrier, number, year, cents })
+        @claims.push(ModelClaim {
+          id: reply.text_at("id"),
+          employer,
+          carrier,
+          number,
+          year,
+          cents,
+          month,
+        })
       }
     }
     :correct_claim(at, carrier, number, year) => if at < @claims.size {
@@ -115,17 +147,31 @@ fn Model.apply(edit self, server: Server, change: Edit) {
         @claims[at] = ModelClaim { ..@claims[at], carrier, number, year }
       }
     }
+    :date_claim(at, month) => if at < @claims.size {
+      path = "{employer_paths[@claims[at].employer]}/claims/{@claims[at].id}"
+      expect rater.patch(path, "\{\"valued_on\":{date_json(month)}}").status() == 200
+      @claims[at].month = month
+    }
     :remove_claim(at) => if at < @claims.size {
       removed = @claims.remove(at)
       expect rater.delete("{employer_paths[removed.employer]}/claims/{removed.id}").status() == 204
     }
-    :revise(carrier, number, cents) => {
-      body =
-        json.object().put("number", "wc-{number}").put("reported_value", in_dollars(cents)).finish()
-      found = @find_claim(carrier, number)
-      expect scripts[carrier].post("/revisions", body).status()
-        == if found is none { 404 } else { 200 }
-      if found is some(at) { @claims[at].cents = cents }
+    :revise(carrier, number, cents, month) => {
+      body = json.object()
+        .put("number", "wc-{number}")
+        .put("reported_value", in_dollars(cents))
+        .put("valued_on", date_in(month))
+        .finish()
+      status = scripts[carrier].post("/revisions", body).status()
+      match @find_claim(carrier, number) {
+        none => { expect status == 404 }
+        some(at) if (month else 12) < (@claims[at].month else 10) => { expect status == 409 }
+        some(at) => {
+          expect status == 200
+          @claims[at].cents = cents
+          if month is not none { @claims[at].month = month }
+        }
+      }
     }
     :move_period(employer, year) => {
       expect rater.patch(employer_paths[employer], json.object().put("first_year", year).finish())
@@ -201,10 +247,12 @@ fn Figures.expect_in(self, sheet: Reply, file: Reply) {
   for at, row in claims {
     expect sheet.text_at("claims.{at}.id") == row.id
     expect sheet.text_at("claims.{at}.reported_value") == in_dollars(row.cents)
+    expect sheet.json_at("claims.{at}.valued_on") == date_json(row.month)
     parts = [row.cents, min(row.cents, @split_point), max(row.cents - @split_point, 0)].map(
       cents => in_dollars(cents)
     )
-    csv_lines.push("{row.year},WC-{row.number},{parts.join(",")},Carrier {row.carrier},,")
+    date = date_in(row.month) else ""
+    csv_lines.push("{row.year},WC-{row.number},{parts.join(",")},Carrier {row.carrier},{date},")
   }
 
   primary = claims.sum(it => min(it.cents, @split_point))
@@ -221,8 +269,8 @@ fn Figures.expect_in(self, sheet: Reply, file: Reply) {
 const opening: [Edit] = [
   :put_payroll(0, 2023, 0, 2_500),
   :put_payroll(1, 2025, 0, 7_500),
-  :add_claim(0, 0, 0, 2025, 2_000_050),
-  :add_claim(1, 1, 0, 2023, 400_000),
+  :add_claim(0, 0, 0, 2025, 2_000_050, 11),
+  :add_claim(1, 1, 0, 2023, 400_000, none),
 ]
 
 fn check_against_model(edits: [Edit]) {
@@ -254,15 +302,20 @@ test "after any edits, each worksheet, its CSV and its events agree with the mod
 
 test "each kind of edit agrees with the model" {
   check_against_model([
-    :revise(0, 0, 1_500_001),
-    :revise(0, 1, 1),
-    :add_claim(0, 1, 0, 2024, 1),
-    :add_claim(0, 1, 1, 2023, 1_500_000),
+    :revise(0, 0, 1_500_001, none),
+    :revise(0, 0, 7, 10),
+    :revise(0, 0, 1_500_001, 12),
+    :date_claim(0, 10),
+    :revise(0, 0, 1_500_002, 10),
+    :date_claim(0, none),
+    :revise(0, 1, 1, none),
+    :add_claim(0, 1, 0, 2024, 1, none),
+    :add_claim(0, 1, 1, 2023, 1_500_000, 12),
     :correct_claim(0, 1, 0, 2024),
     :correct_claim(1, 0, 1, 2026),
     :crash,
-    :revise(1, 0, 5),
-    :revise(0, 1, 5),
+    :revise(1, 0, 5, none),
+    :revise(0, 1, 5, 11),
     :move_period(1, 2024),
     :move_split(1, 100),
     :switch_plan(0, 1),

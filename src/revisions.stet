@@ -2,11 +2,13 @@
 // takes an API key, and it takes nothing else.
 import error
 import json { Json }
+import time { Date }
 import server/api_keys
 import server/http { Request, Response, SignedIn }
 import server/verbs { Verbs }
 import ./figures { Money }
 import ./state { Claim, ClaimNumber, database, Employer, State }
+import ./valuation
 
 pub fn add_routes(edit router: http.Router<Text>) {
   router.with(http.Options { caller_kinds: ["team_key"] }, group => {
@@ -14,40 +16,54 @@ pub fn add_routes(edit router: http.Router<Text>) {
   })
 }
 
-pub data Revision is Json { number: ClaimNumber, reported_value: Money }
+pub data Revision is Json { number: ClaimNumber, reported_value: Money, valued_on: Date? }
 
 fn report(script: SignedIn<Text>, request: Request, revision: Revision) -> Response {
   database.write(request, script, (state, tx) => {
     carrier_id = api_keys.team_of(tx.members, script) else fail error.forbidden()
-    revise(edit state, carrier_id, revision)
+    revise(edit state, carrier_id, revision, tx.now)
   })
 }
 
 // Keep the whole change and all that makes the reply in here, since this is what the claims and
 // `reply_hides_the_rest` cover.
-fn revise(edit state: State, carrier_id: Str, revision: Revision) -> Response {
+fn revise(edit state: State, carrier_id: Str, revision: Revision, now: Moment) -> Response {
   // No claim is added or removed. Only this carrier's claim with this number changes, and only in
-  // its value.
+  // its value and its date.
   claim every key: (Text, Text) {
     match (old state).claims.row(key) {
       none => state.claims.row(key) is none
       some(was) => state.claims.row(key) == was
-        or (is_named(was, carrier_id, revision)
-          and state.claims.row(key) == Claim { ..was, reported_value: revision.reported_value })
+        or (is_named(was, carrier_id, revision) and state.claims.row(key) == revised(was, revision))
     }
   }
 
-  // It's accepted whenever there's such a claim, and that claim then has the new value.
+  // It's accepted whenever there's such a claim and the date is good, and that claim then has the
+  // new value and any new date.
   claim every key: (Text, Text) {
-    if (old state).claims.row(key) is some(was) and is_named(was, carrier_id, revision) {
-      succeeds and state.claims.row(key)?.reported_value == revision.reported_value
+    if (old state).claims.row(key) is some(was)
+        and is_named(was, carrier_id, revision)
+        and has_good_date(revision, was, now) {
+      succeeds and state.claims.row(key) == revised(was, revision)
     }
   }
 
   // It's refused otherwise.
   claim if succeeds {
     any key: (Text, Text) {
-      (old state).claims.row(key) is some(was) and is_named(was, carrier_id, revision)
+      (old state).claims.row(key) is some(was)
+        and is_named(was, carrier_id, revision)
+        and has_good_date(revision, was, now)
+    }
+  }
+
+  // No claim's date is ever cleared or moved back, and a revision from before it leaves the claim
+  // as it was.
+  claim every key: (Text, Text) {
+    if (old state).claims.row(key) is some(was) and was.valued_on is some(had) {
+      state.claims.row(key)?.valued_on is some(has)
+        and had <= has
+        and if revision.valued_on is some(sent) and sent < had { state.claims.row(key) == was }
     }
   }
 
@@ -61,8 +77,8 @@ fn revise(edit state: State, carrier_id: Str, revision: Revision) -> Response {
     and identical(state.carriers, old state.carriers)
   claim every id: Text {
     match ((old state).employers.row(id), state.employers.row(id)) {
-      (some(was), some(now)) => now == Employer { ..was, revision: now.revision }
-      (was, now) => was == now
+      (some(was), some(after)) => after == Employer { ..was, revision: after.revision }
+      (was, after) => was == after
     }
   }
 
@@ -72,15 +88,40 @@ fn revise(edit state: State, carrier_id: Str, revision: Revision) -> Response {
     }
   }
 
+  valuation.check_date(revision.valued_on, now)
   number = (Text(carrier_id), revision.number.upper_ascii())
   ((employer_id, id), row) = state.claims.find(it => it.number, number)
     else fail error.not_found("you have no claim with that number")
-  state.save_claim(employer_id, id, Claim { ..row, reported_value: revision.reported_value })
+  if revision.valued_on is some(sent) and row.valued_on is some(latest) and sent < latest {
+    // A plain message can't hold a Date. It's only digits and hyphens, so it's safe in the log.
+    message = error.any_text("this claim was already valued on {latest}")
+    fail error.conflict(message, code: "outdated")
+  }
+
+  state.save_claim(employer_id, id, Claim {
+    ..row,
+    reported_value: revision.reported_value,
+    valued_on: revision.valued_on else row.valued_on,
+  })
+
   http.json_of(200, revision)
 }
 
 spec fn is_named(row: Claim, carrier_id: Str, revision: Revision) -> Bool {
   row.carrier_id == carrier_id and row.number.upper_ascii() == revision.number.upper_ascii()
+}
+
+// It has no date, or one that's neither after tomorrow nor before the claim's.
+spec fn has_good_date(revision: Revision, row: Claim, now: Moment) -> Bool {
+  sent = revision.valued_on else return true
+  sent.day_number() <= time.date(now).day_number() + 1 and (row.valued_on else sent) <= sent
+}
+
+spec fn revised(row: Claim, revision: Revision) -> Claim {
+  match revision.valued_on {
+    none => Claim { ..row, reported_value: revision.reported_value }
+    some(date) => Claim { ..row, reported_value: revision.reported_value, valued_on: date }
+  }
 }
 
 // If a carrier has the same claims in two States, it gets the same reply or refusal from each,
@@ -90,6 +131,7 @@ pub fn reply_hides_the_rest(
   edit other: State,
   carrier_id: Str,
   revision: Revision,
+  now: Moment,
 ) -> ProofOnly<Bool> fails nothing {
   proved require every key: (Text, Text) {
     one.claims.row(key) == other.claims.row(key)
@@ -99,8 +141,8 @@ pub fn reply_hides_the_rest(
 
   claim result
 
-  first = outcome_of(edit one, carrier_id, revision)
-  second = outcome_of(edit other, carrier_id, revision)
+  first = outcome_of(edit one, carrier_id, revision, now)
+  second = outcome_of(edit other, carrier_id, revision, now)
   proof_only(identical(first, second))
 }
 
@@ -110,6 +152,6 @@ spec fn is_theirs(row: Claim?, carrier_id: Str) -> Bool {
 
 type Outcome = replied(Response) | refused(error.Error)
 
-fn outcome_of(edit state: State, carrier_id: Str, revision: Revision) -> Outcome {
-  :replied(revise(edit state, carrier_id, revision) catch refusal { return :refused(refusal) })
+fn outcome_of(edit state: State, carrier_id: Str, revision: Revision, now: Moment) -> Outcome {
+  :replied(revise(edit state, carrier_id, revision, now) catch refusal { return :refused(refusal) })
 }

@@ -1,7 +1,9 @@
 import tasks
-import server/scenarios { TestClient, anonymous }
+import server/scenarios { TestClient, anonymous, kill, start }
 import server/two_worlds
-import ./scenes { add_carrier, add_key, claim_of, Office, open_office, script_with, with_server }
+import ./scenes {
+  add_carrier, add_key, claim_of, Office, open_office, revise_on, script_with, with_server,
+}
 
 with scenarios
 
@@ -16,6 +18,104 @@ test "a carrier's revision shows in the next worksheet" {
     expect office.worksheet().text_at("mod") == "1.15"
     expect scenes.revise(script, "WC-3", -1).status() == 400
     expect scenes.revise(script, "WC-9", 1).status() == 404
+  })
+}
+
+test "a late revision doesn't undo a newer one" {
+  with_server(() => {
+    office = open_office()
+    Office { admin, acme, .. } = office
+    _ = office.enter_one_claim()
+    script = office.script()
+    expect office.worksheet().text_at("mod") == "0.86"
+    expect revise_on(script, "WC-1", 265_000, "2026-11-30").status() == 200
+    november = office.worksheet()
+    expect november.text_at("mod") == "1.06"
+    expect november.text_at("claims.0.valued_on") == "2026-11-30"
+    expect admin.get("{acme}/claims").text_at("items.0.valued_on") == "2026-11-30"
+    expect admin.get("{acme}/worksheet.csv").body.contains(",Mutual,2026-11-30,")
+
+    live = admin.stream("{acme}/worksheet/changes")
+    expect live.read_for(2s).size == 1
+    late = revise_on(script, "WC-1", 115_000, "2026-10-31")
+    expect late.status() == 409 and late.text_at("error") == "outdated"
+    expect late.text_at("message").contains("2026-11-30")
+    expect live.read_for(2s).is_empty()
+    live.close()
+    expect office.worksheet().body == november.body
+
+    kill()
+    start([])
+    expect revise_on(script, "WC-1", 115_000, "2026-10-31").body == late.body
+    expect revise_on(script, "WC-1", 165_000, "2026-11-30").status() == 200
+    expect office.worksheet().text_at("mod") == "0.96"
+  })
+}
+
+test "a revision may change only the date, and one with no date leaves it alone" {
+  with_server(() => {
+    office = open_office()
+    _ = office.enter_one_claim()
+    script = office.script()
+    live = office.admin.stream("{office.acme}/worksheet/changes")
+    expect live.read_for(2s).size == 1
+    for (fields, events, mod) in [
+      (`"reported_value":65000,"valued_on":"2026-11-30"`, 1, "0.86"),
+      (`"reported_value":65000,"valued_on":"2026-11-30"`, 0, "0.86"),
+      (`"reported_value":115000`, 1, "0.91"),
+      (`"reported_value":165000,"valued_on":null`, 1, "0.96"),
+    ] {
+      expect script.post("/revisions", "\{\"number\":\"WC-1\",{fields}}").status() == 200
+      expect live.read_for(2s).size == events
+      expect office.worksheet().text_at("mod") == mod
+      expect office.worksheet().text_at("claims.0.valued_on") == "2026-11-30"
+    }
+
+    live.close()
+  })
+}
+
+test "a rater's date holds back an earlier revision, until the rater moves it back" {
+  with_server(() => {
+    office = open_office()
+    path = office.enter_one_claim()
+    (admin, script) = (office.admin, office.script())
+    expect admin.patch(path, `{"reported_value":165000,"valued_on":"2026-12-15"}`).status() == 200
+    expect admin.patch(path, `{"year":2025}`).status() == 200
+    expect revise_on(script, "WC-1", 265_000, "2026-11-30").status() == 409
+    expect office.worksheet().text_at("mod") == "0.96"
+
+    expect admin.patch(path, `{"valued_on":"2026-09-30"}`).status() == 200
+    expect revise_on(script, "WC-1", 265_000, "2026-11-30").status() == 200
+    expect office.worksheet().text_at("mod") == "1.06"
+    expect admin.patch(path, `{"valued_on":null}`).json_at("valued_on") == "null"
+  })
+}
+
+test "when dated revisions overlap, the latest date wins" {
+  with_server(() => {
+    office = open_office()
+    _ = office.add_claim("WC-1", 4_000)
+    script = office.script()
+    statuses = simulate(only: [], () => tasks.map_index(3, at => {
+      revise_on(script, "WC-1", 100 + at, "2026-{10 + at}-01").status()
+    }))
+
+    expect statuses[2] == 200 and statuses.all(status => status is 200 | 409)
+    expect office.worksheet().text_at("claims.0.reported_value") == "102.00"
+    expect office.worksheet().text_at("claims.0.valued_on") == "2026-12-01"
+  })
+}
+
+test "a carrier can't learn the date of another's claim" {
+  with_server(() => {
+    office = open_office()
+    _ = office.enter_one_claim()
+    expect revise_on(office.script(), "WC-1", 65_000, "2026-11-30").status() == 200
+    other = script_with(add_key(office.admin, add_carrier(office.admin, "Other")))
+    refused = revise_on(other, "WC-1", 1, "2026-10-31")
+    expect refused.status() == 404
+    expect refused.body == revise_on(other, "WC-9", 1, "2026-10-31").body
   })
 }
 

@@ -77,6 +77,16 @@ pub fn Office.enter_sample(self) -> Text {
   largest
 }
 
+// Gives Acme the same payroll in each of its years, and claim WC-1, for a mod of 0.86. Returns the
+// claim's path.
+pub fn Office.enter_one_claim(self) -> Text {
+  for year in 2023..=2025 {
+    _ = @admin.put("{@acme}/payroll/{year}/8810", payroll_of(2_500_000))
+  }
+
+  @add_claim("WC-1", 65_000)
+}
+
 pub fn Office.worksheet(self) -> Reply { @admin.get("{@acme}/worksheet") }
 
 pub fn add_key(admin: TestClient, carrier_id: Str) -> Reply {
@@ -93,5 +103,16 @@ pub fn revise(script: TestClient, number: Str, dollars: Int) -> Reply {
   script.post(
     "/revisions",
     json.object().put("number", number).put("reported_value", dollars).finish(),
+  )
+}
+
+pub fn revise_on(script: TestClient, number: Str, dollars: Int, date: Str) -> Reply {
+  script.post(
+    "/revisions",
+    json.object()
+      .put("number", number)
+      .put("reported_value", dollars)
+      .put("valued_on", date)
+      .finish(),
   )
 }

@@ -38,11 +38,16 @@ test "a date that's unreal, in another form or too far ahead gets 400 naming its
     Office { admin, carrier_id, acme, .. } = office
     path = office.add_claim("WC-1", 65_000)
     expect admin.patch(path, `{"valued_on":"2027-03-02"}`).status() == 200
+    script = office.script()
     before = office.worksheet().body
     for date in bad_dates {
       fields = "\"reported_value\":1,\"valued_on\":{date}"
       new_claim = "\{\"carrier_id\":\"{carrier_id}\",\"number\":\"WC-2\",\"year\":2024,{fields}}"
-      for reply in [admin.post("{acme}/claims", new_claim), admin.patch(path, "\{{fields}}")] {
+      for reply in [
+        admin.post("{acme}/claims", new_claim),
+        admin.patch(path, "\{{fields}}"),
+        script.post("/revisions", "\{\"number\":\"WC-1\",{fields}}"),
+      ] {
         expect (date, reply.status()) == (date, 400)
         expect reply.text_at("field") == "valued_on"
       }
