@@ -56,6 +56,32 @@ pub spec fn shows_exposure(line: PayrollLine, exposure: Exposure) -> Bool {
     and shows(line.discount_ratio, exposure.discount_ratio.units, 4)
 }
 
+// It names just those years of the period in which the employer has no payroll, and they rise.
+pub spec fn names_years_without_payroll(sheet: Worksheet, state: State, employer_id: Str) -> Bool {
+  years = sheet.years_without_payroll
+  none_added = every year in years {
+    is_in_period(year, sheet.first_year) and not has_payroll_in(year, state, employer_id)
+  }
+
+  none_missed = every year: Int {
+    if is_in_period(year, sheet.first_year) and not has_payroll_in(year, state, employer_id) {
+      years.has(year)
+    }
+  }
+
+  are_rising = every j in 0..years.size {
+    every i in 0..j { years[i] < years[j] }
+  }
+
+  none_added and none_missed and are_rising
+}
+
+spec fn has_payroll_in(year: Int, state: State, employer_id: Str) -> Bool {
+  any class_code: Text {
+    state.payroll.row((employer_id, year, class_code)) is some(row) and row.payroll.units > 0
+  }
+}
+
 // It has one line for each of the employer's claims in the period, and no others.
 pub spec fn has_claims_of(sheet: Worksheet, state: State, employer_id: Str) -> Bool {
   lines = sheet.claims

@@ -30,6 +30,12 @@ pub fn payroll_of(state: State, employer_id: Str, first_year: Year) -> List<Payr
   rows.into_filtered(((key, _)) => first_year <= key.1 <= last_year(first_year))
 }
 
+// The years of the period, rising, in which none of these rows has any payroll.
+pub fn years_without_payroll(rows: [PayrollRow], first_year: Year) -> List<Int> {
+  years: List<Int> = [first_year, first_year + 1, last_year(first_year)]
+  years.filter(year => not rows.any(((key, exposure)) => key.1 == year and exposure.payroll > 0))
+}
+
 // Returns them by year, and then in the order that they were entered.
 pub fn claims_of(state: State, employer_id: Str, first_year: Year) -> List<ClaimRow> {
   claim every (key, row) in result {

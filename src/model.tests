@@ -263,6 +263,14 @@ fn Figures.expect_in(self, sheet: Reply, file: Reply) {
   expect rows.filter(cells => cells[0].to_int() is not none).map(cells => cells.join(","))
     == csv_lines
   expect rows[rows.size - 1][2] == (mod else "none: no losses are expected")
+
+  var unpaid = List<Text>()
+  for year in @first_year..@first_year + 3 {
+    if @payroll.filter(it => it.year == year).sum(it => it.dollars) == 0 { unpaid.push("{year}") }
+  }
+
+  expect sheet.json_at("years_without_payroll") == "[{unpaid.join(",")}]"
+  expect rows[rows.size - 2][2] == if unpaid.is_empty() { "none" } else { unpaid.join(", ") }
 }
 
 // So that even a short list of edits has something to change.

@@ -96,6 +96,12 @@ fn add_mod(edit out: csv.Writer, sheet: Worksheet) {
   add_figure(edit out, "(1 − W) × expected excess", totals.weighted_expected_excess)
   add_figure(edit out, "Adjusted actual losses", totals.adjusted_actual)
   add_figure(edit out, "Adjusted expected losses", totals.adjusted_expected)
+  years = sheet.years_without_payroll.map(year => "{year}")
+  add_figure(
+    edit out,
+    "Years without payroll",
+    if years.is_empty() { "none" } else { years.join(", ") },
+  )
   add_figure(edit out, "Experience mod", sheet.mod else "none: no losses are expected")
 }
 

@@ -47,6 +47,7 @@ test "the download has every figure, as of the latest revision" {
       (1 − W) × expected excess,,40500.00,,,,,
       Adjusted actual losses,,114500.00,,,,,
       Adjusted expected losses,,100000.00,,,,,
+      Years without payroll,,2024,,,,,
       Experience mod,,1.15,,,,,
       """
   })

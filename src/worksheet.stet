@@ -62,6 +62,7 @@ pub data Worksheet {
   claims: List<ClaimLine>,
   payroll_rows_outside_period: Int,
   claims_outside_period: Int,
+  years_without_payroll: List<Int>,
   totals: Totals,
   mod: Text?,
 }
@@ -72,6 +73,7 @@ pub Worksheet is Json { writes_null = true }
 pub fn compute(state: State, employer_id: Str, now: Moment) -> Worksheet {
   claim audit.has_heading_of(result, state, employer_id)
   claim audit.has_payroll_of(result, state, employer_id)
+  claim audit.names_years_without_payroll(result, state, employer_id)
   claim audit.has_claims_of(result, state, employer_id)
   claim every line in result.payroll { audit.is_multiplied_out(line) }
   claim every line in result.claims { audit.is_split_at(line, result.split_point) }
@@ -105,6 +107,7 @@ pub fn compute(state: State, employer_id: Str, now: Moment) -> Worksheet {
     split_point: money_text(plan.split_point),
     payroll_rows_outside_period: state.payroll.count_under(employer_id) - payroll.size,
     claims_outside_period: state.claims.count_under(employer_id) - claims.size,
+    years_without_payroll: experience.years_without_payroll(payroll_rows, employer.first_year),
     payroll,
     claims,
     totals: totals_of(rated),

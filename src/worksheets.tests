@@ -1,3 +1,4 @@
+import csv
 import json
 import server/scenarios { day, wait }
 import ./scenes { add_employer, add_plan, claim_of, Office, open_office, payroll_of, with_server }
@@ -59,6 +60,41 @@ test "an employer without payroll has a worksheet but no mod" {
     _ = office.add_claim("WC-1", 4_000)
     expect office.worksheet().json_at("mod") == "null"
     expect office.admin.get("/employers/unknown/worksheet").status() == 404
+  })
+}
+
+// Expects these years in the JSON, and in the CSV directly above this mod.
+fn expect_years(office: Office, years: Str, cell: Str, mod: Str) {
+  sheet = office.worksheet()
+  expect sheet.json_at("years_without_payroll") == years and sheet.text_at("mod") == mod
+  rows = csv.rows(office.admin.get("{office.acme}/worksheet.csv").body, ',')
+  expect rows.last_items(2).map(cells => cells[..3].join("|"))
+    == ["Years without payroll||{cell}", "Experience mod||{mod}"]
+}
+
+test "a year without payroll is named, and the mod is still given" {
+  with_server(() => {
+    office = open_office()
+    Office { admin, acme, .. } = office
+    _ = office.enter_one_claim()
+    expect_years(office, "[]", "none", "0.86")
+    expect admin.delete("{acme}/payroll/2024/8810").status() == 204
+    expect_years(office, "[2024]", "2024", "0.96")
+    expect admin.put("{acme}/payroll/2024/8810", payroll_of(0)).status() == 200
+    expect_years(office, "[2024]", "2024", "0.96")
+    expect admin.patch(acme, `{"first_year":2025}`).status() == 200
+    expect_years(office, "[2026,2027]", "2026, 2027", "0.76")
+  })
+}
+
+test "a year has payroll even if no losses are expected from it" {
+  with_server(() => {
+    office = open_office()
+    expect office.worksheet().json_at("years_without_payroll") == "[2023,2024,2025]"
+    row = `{"payroll":100,"expected_loss_rate":0,"discount_ratio":0.4}`
+    expect office.admin.put("{office.acme}/payroll/2024/8810", row).status() == 200
+    expect office.worksheet().json_at("years_without_payroll") == "[2023,2025]"
+    expect office.worksheet().json_at("mod") == "null"
   })
 }
 
