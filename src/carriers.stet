@@ -8,7 +8,7 @@ import server/http { Created, Reply, Request, Response, SignedIn, Staff }
 import server/members
 import server/verbs { Verbs }
 import ./paging { Page, Wanted }
-import ./state { Carrier, database, Name }
+import ./state { Carrier, database, Name, name_key }
 
 pub fn add_routes(edit router: http.Router<Text>) {
   router.write("POST /carriers", create)
@@ -23,6 +23,10 @@ data CarrierReply is Json { id: Text, name: Text }
 
 fn create(admin: Staff<Text>, request: Request, new: NewCarrier) -> Response {
   database.write(request, admin, (state, tx) => {
+    if state.carriers.count_by(it => it.name, name_key(new.name)) > 0 {
+      fail error.conflict("there's already a carrier with that name", code: "name_taken")
+    }
+
     id = tx.new_id()
     state.carriers.insert(id, Carrier { name: new.name })
     Created(CarrierReply { id, name: new.name }).respond()

@@ -24,6 +24,16 @@ pub data Employer { name: Name, plan_id: Text, first_year: Year, revision: Int =
 
 pub data Carrier { name: Name }
 
+// Two carriers have the same name if they have the same key.
+pub fn name_key(name: Str) -> Text { name.trim_chars(" ").lower_ascii() }
+
+pub data CarrierIndexes { name: store.Index<Text> }
+
+// It isn't a unique index, since older data may have two carriers with one name, and wouldn't open.
+pub CarrierIndexes is store.Indexes<Text, Carrier> {
+  fn add_keys(edit self, _id: Text, carrier: Carrier) { @name.add(name_key(carrier.name)) }
+}
+
 pub type ClaimNumber = Text
   where 1 <= it.size <= 64 and it.bytes.all(b => b is '!'..='~'),
     "must be 1 to 64 ASCII letters, digits or signs, with no spaces"
@@ -50,7 +60,7 @@ pub type State {
   pub employers: store.Table<Text, Employer> = store.Table(),
   // by employer, year and class code
   pub payroll: store.Table<(Text, Int, Text), Exposure> = store.Table(),
-  pub carriers: store.Table<Text, Carrier> = store.Table(),
+  pub carriers: store.Table<Text, Carrier, store.InMemory, CarrierIndexes> = store.Table(),
   // by employer and id
   pub claims: store.Table<(Text, Text), Claim, store.InMemory, ClaimIndexes> = store.Table(),
 }
@@ -139,6 +149,14 @@ pub State is saved_state.Stored {
       claims.all_new_values(before.claims, it => it.carrier_id, id => carriers.has(id))
     kept_carrier_exists = tx.keeps_rule("a claim's carrier exists", carrier_exists)
     proved require kept_carrier_exists
+
+    names_free = carriers.all_new_values(
+      before.carriers,
+      it => name_key(it.name),
+      key => carriers.count_by(it => it.name, key) == 1,
+    )
+    kept_names_free = tx.keeps_rule("a new carrier's name is its own", names_free)
+    proved require kept_names_free
 
     dates_in_time = claims.all_new_values(
       before.claims,

@@ -65,6 +65,12 @@ test "no row is left pointing at nothing" {
   }) == "an employer's plan exists"
 }
 
+test "a new carrier can't have another's name" {
+  expect broken_by(state => state.carriers.insert("new", Carrier { name: "Mutual Inc." })) is none
+  expect broken_by(state => state.carriers.insert("new", Carrier { name: " mUTUAL " }))
+    == "a new carrier's name is its own"
+}
+
 fn date_claim(edit state: State, date: Str) {
   state.save_claim("acme", "0", Claim { ..claim_of("mutual", 0), valued_on: Date.parse(date) })
 }

@@ -48,6 +48,8 @@ with server(ADMIN):
 
     call(KEYS[0], "POST", "/revisions", {"number": "WC-1", "reported_value": 1000})
     call(KEYS[1], "POST", "/revisions", {"number": "WC-1", "reported_value": 2000})
+    assert call(admin, "POST", "/carriers", {"name": "Mutual"}, 409)["error"] == "name_taken"
+    call(admin, "POST", "/carriers", {"name": "Mutual Inc."}, 201)
 
 with server(ADMIN):
     lines = call(admin, "GET", f"{acme}/worksheet")["claims"]
