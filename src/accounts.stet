@@ -7,7 +7,9 @@ import server/verbs { Verbs }
 import ./paging { Page, Wanted }
 import ./state { database }
 
+// Anyone whose role is at least this is an admin. A higher one only lets them remove lower admins.
 pub const admin_role = 1
+pub const max_admin_role = 100
 
 pub fn add_routes(edit router: http.Router<Text>) {
   router.write("POST /logout", log_out)

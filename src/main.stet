@@ -34,10 +34,17 @@ fn sign_in(request: http.SignInRequest) -> auth.SignIn<Text> {
   members.identify_caller(request, database.members())
 }
 
+fn new_admin_role() -> Int {
+  // `settings` takes an empty value for unset, which would use up a new ADMIN_NAME on role 1.
+  if Env.get("ADMIN_ROLE") == "" { fail settings.invalid("ADMIN_ROLE", "can't be empty") }
+  settings.int("ADMIN_ROLE", accounts.admin_role, accounts.max_admin_role) else accounts.admin_role
+}
+
 fn main() {
   system.private_file_modes()  // so that this machine's other users can't read what it saves
   host = settings.host("HOST") else "127.0.0.1"
   port = settings.port("PORT") else 8080
+  role = new_admin_role()
   http_config = http.Config {
     max_body: 65_536,
     staff_role: accounts.admin_role,
@@ -48,7 +55,7 @@ fn main() {
   // Check the settings first, since opening the data may upgrade it, and that can't be undone.
   http_config.validate(host)
   with saved_state.Store = database.open() {
-    members.add_admin_from_env("ADMIN_NAME", "ADMIN_PASSWORD", database)
+    members.add_admin_from_env("ADMIN_NAME", "ADMIN_PASSWORD", database, role)
     cores.each(config.core_count(port), _ => {
       http.serve(
         host,

@@ -3,11 +3,12 @@
 
 That release wrote old_data/, so don't write it again with a later one. It has README.md's plan, and
 Acme with 2,500,000 of payroll in each of its years. Two carriers are both named Mutual, and each has
-a key and a claim WC-1 of 65,000. This isn't a scene, since the saved password fails in one.
+a key and a claim WC-1 of 65,000. This isn't a scene, since those can't check a real password hash.
 """
 import contextlib, http.client, json, os, pathlib, shutil, subprocess
 
 ADMIN = {"name": "admin", "password": "admin password"}
+CHIEF = {"name": "chief", "password": "chief password"}
 KEYS = ["key_3bf92e2d8e4117e3d718e1953588be3e", "key_35ad5d7a44358e9edcdb6fa15fb27e1c"]
 
 
@@ -36,7 +37,19 @@ def call(token, method, path, body=None, status=200):
     return text and json.loads(text)
 
 
-shutil.copytree(pathlib.Path(__file__).parent / "old_data", "data")
+def contents(folder):
+    return {file.name: file.read_bytes() for file in folder.iterdir()}
+
+
+old_data = pathlib.Path(__file__).parent / "old_data"
+shutil.copytree(old_data, "data")
+
+# A bad setting stops the server before it touches the data.
+for role in ["0", "101", "two", ""]:
+    env = dict(os.environ, DATA="data", ADMIN_ROLE=role)
+    stopped = subprocess.run([env["PROGRAM"]], env=env, capture_output=True, timeout=30)
+    assert stopped.returncode == 2 and b"ADMIN_ROLE" in stopped.stderr, stopped
+assert contents(pathlib.Path("data")) == contents(old_data)
 
 with server(ADMIN):
     admin = call(None, "POST", "/login", ADMIN)["token"]
@@ -54,3 +67,13 @@ with server(ADMIN):
 with server(ADMIN):
     lines = call(admin, "GET", f"{acme}/worksheet")["claims"]
     assert [(line["reported_value"], line["valued_on"]) for line in lines] == [("1000.00", None), ("2000.00", None)]
+
+# The admin whom that release added can be replaced, and the first settings don't bring them back.
+with server(CHIEF, ADMIN_ROLE="2"):
+    chief = call(None, "POST", "/login", CHIEF)["token"]
+    call(chief, "DELETE", "/raters/" + call(chief, "GET", "/raters")["items"][0]["id"], status=204)
+
+with server(ADMIN):
+    call(admin, "GET", acme, status=401)
+    call(None, "POST", "/login", ADMIN, 401)
+    call(KEYS[0], "POST", "/revisions", {"number": "WC-1", "reported_value": 3000, "valued_on": "2020-11-30"})
