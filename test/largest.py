@@ -99,7 +99,7 @@ try:
 
     def add_claim(number, status=201):
         body = {"carrier_id": carrier_id, "number": number, "year": 2023 + int(number) % 3,
-                "reported_value": claims.get(number, 1)}
+                "reported_value": claims.get(number, 1), "valued_on": "2026-10-31"}
         call(admin, "POST", f"{path}/claims", body, status)
 
     timed("5,000 payroll rows", lambda: in_parallel(put_payroll, payroll))
@@ -111,10 +111,13 @@ try:
     assert timed("the same again", lambda: call(admin, "GET", f"{path}/worksheet")) == sheet
     rows = list(csv.reader(io.StringIO(timed("its CSV", lambda: call(admin, "GET", f"{path}/worksheet.csv")))))
     assert len(rows) > 55_000 and rows[-1][:3] == ["Experience mod", "", sheet["mod"]]
+    assert sum(row[6] == "2026-10-31" for row in rows) == 50_000
+    assert sheet["years_without_payroll"] == [] and rows[-2][:3] == ["Years without payroll", "", "none"]
 
     def revise_and_read(number):
         claims[number] = "0.01"
-        call(key, "POST", "/revisions", {"number": number, "reported_value": "0.01"})
+        call(key, "POST", "/revisions", {"number": number, "reported_value": "0.01", "valued_on": "2026-11-30"})
+        call(key, "POST", "/revisions", {"number": number, "reported_value": "1", "valued_on": "2026-10-31"}, 409)
         lines = call(admin, "GET", f"{path}/worksheet")["claims"]
         assert next(line for line in lines if line["number"] == number)["reported_value"] == "0.01"
 
