@@ -63,8 +63,8 @@ None.
   have no figures, for 30 seconds more.
 - Plans and employers can't be deleted.
 - `ADMIN_ROLE` is a whole number from 1 to 100, and 1 if unset. It's the `role` of the admin whom a
-  new `ADMIN_NAME` adds, and changes no existing account. Any other value stops the service at
-  startup, naming the setting.
+  new `ADMIN_NAME` adds, and changes no existing account. Any other value, even an empty one, stops
+  the service at startup, naming the setting.
 - An admin can remove one whose role is lower, and no other admin. That ends their sessions.
 - A carrier's key works until an admin revokes it, even if the admin who made it changes their
   password or is removed.

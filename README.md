@@ -11,7 +11,7 @@ employer's worksheet as JSON or CSV, and says when it changes.
 A payroll row's expected losses are payroll / 100 × its expected loss rate, and its discount ratio is
 the share of them that's primary. A claim is primary up to the split point, and excess above it. The
 employer's rating plan has the split point, and bands that give the weighting (W) and ballast (B)
-values by expected losses. NOTES.md has the open questions and the smaller rules.
+values by expected losses. NOTES.md has the smaller rules.
 
 ## Running it
 
@@ -37,7 +37,8 @@ api $ACME/worksheet | field mod    # 0.86
 
 # The carrier's script revises the claim.
 KEY=$(api /carriers/$CARRIER/keys --json '{"label": "nightly", "password": "a long password"}' | field key)
-curl -s $URL/revisions -H "Authorization: Bearer $KEY" --json '{"number": "WC-1", "reported_value": 265000}'
+curl -s $URL/revisions -H "Authorization: Bearer $KEY" \
+  --json '{"number": "WC-1", "reported_value": 265000, "valued_on": "2026-11-30"}'
 api $ACME/worksheet.csv            # The last row has the mod, 1.06.
 ```
 
@@ -48,26 +49,54 @@ api $ACME/worksheet.csv            # The last row has the mod, 1.06.
 | Rater | `GET`, `POST /plans`; `GET`, `PATCH /plans/:id` | `name`, `split_point`, `bands` |
 | Rater | `GET`, `POST /employers`; `GET`, `PATCH /employers/:id` | `name`, `plan_id`, `first_year` |
 | Rater | `GET /employers/:id/payroll`; `PUT`, `DELETE …/payroll/:year/:class_code` | `payroll`, `expected_loss_rate`, `discount_ratio` |
-| Rater | `GET`, `POST /employers/:id/claims`; `PATCH`, `DELETE …/claims/:claim_id` | `carrier_id`, `number`, `year`, `reported_value` |
+| Rater | `GET`, `POST /employers/:id/claims`; `PATCH`, `DELETE …/claims/:claim_id` | `carrier_id`, `number`, `year`, `reported_value`, optional `valued_on` |
 | Rater | `GET /employers/:id/worksheet`, `…/worksheet.csv` | The worksheet |
 | Rater | `GET /employers/:id/worksheet/changes` | Server-sent events: read the worksheet again at each `changed` |
 | Rater | `GET /carriers` | Lists them |
 | Admin | `POST /carriers` | `name` |
 | Admin | `GET`, `POST /carriers/:id/keys`; `DELETE …/keys/:key_id` | `label`, the admin's `password` |
 | Admin | `GET`, `POST /raters`; `DELETE /raters/:id` | `name`, `password` |
-| Carrier's key | `POST /revisions` | `number`, `reported_value` |
+| Carrier's key | `POST /revisions` | `number`, `reported_value`, optional `valued_on` |
 
-The admin is a rater too. Send figures as numbers or strings. A worksheet's are always strings, so
+An admin is a rater too. Send figures as numbers or strings. A worksheet's are always strings, so
 that no reader rounds them. Lists other than keys come in pages: pass `?limit=`, and a page's `next`
 as `?from=`. A script that retries should send an `Idempotency-Key` header. Two reads of a worksheet
 that overlap may finish in either order, so keep the one with the higher `version`, comparing
 `employer` and then `plan`.
 
+Three things guard against a wrong mod:
+- A revision whose `valued_on` (YYYY-MM-DD) is before its claim's gets 409 `outdated`. One with no
+  date is always accepted, so a script should send the date.
+- A worksheet's `years_without_payroll` names the years of its period that have no payroll. The mod
+  is still given, so check those before you rely on it.
+- A carrier can't be added under another's name, ignoring the case of ASCII letters and spaces at
+  either end. Any other spelling, such as "Mutual Inc." or "Mutual" with a tab after it, counts as
+  another carrier, and a claim that's entered under both counts twice.
+
+A release from before `valued_on` won't start once a claim has a date, so keep a backup if you may
+need to go back.
+
+## Replacing an admin
+
+An admin can remove only one whose `role` is lower. `ADMIN_ROLE` sets the role of a new admin, from 1
+to 100, and is 1 if unset. Go up one at a time, since nobody can remove an admin whose role is 100.
+
+1. Restart with a name that no rater has and no admin has had, and a role above the old admin's:
+
+       ADMIN_NAME=chief ADMIN_PASSWORD='another long password' ADMIN_ROLE=2 tmp/main
+
+2. Log in as the new admin, and find the old one's `id` in `GET /raters`.
+3. Send `DELETE /raters/:id`. That ends their sessions, and starting with their `ADMIN_NAME` again
+   doesn't bring them back.
+4. The carriers' keys that they made, and the raters that they added, still work. If they may have
+   kept a key, give that carrier a new one, and revoke the old by `DELETE /carriers/:id/keys/:key_id`.
+
 ## What's checked
 
 **Proved of every worksheet that's computed,** reading its figures from their text (src/audit.stet):
 - It has one line for each of the employer's payroll rows and claims in its three years, with the
-  saved figures, and no other lines. It counts the rest as outside the period.
+  saved figures and dates, and no other lines. It counts the rest as outside the period.
+- It names exactly the years of its period that have no row with payroll above 0, rising.
 - A claim's primary and excess parts are never negative and add up to its reported value. The
   primary part never exceeds the split point of the employer's plan, and there's no excess until it
   reaches it.
@@ -93,16 +122,21 @@ That the cache returns only what was put under that key, and that a read sees ev
 been acknowledged, are up to the library, and only tested here.
 
 **Proved about revisions:**
-- A revision is accepted if the carrier has a claim with that number, and refused otherwise. That
-  claim then has the new value. Nothing else changes in any plan, employer, payroll row, carrier or
-  claim, apart from its employer's revision number.
+- A revision is accepted if the carrier has a claim with that number, and any date that it has is
+  neither before the claim's nor after tomorrow. That claim then has the new value, and any new date.
+  Nothing else changes in any plan, employer, payroll row, carrier or claim, apart from its
+  employer's revision number.
+- Any other revision is refused, and changes nothing. None clears a claim's date or moves it back.
 - Its reply or refusal depends on no stored data but that carrier's own claims. This says nothing of
   timing.
 
 Those cover the change itself. Telling the carrier from its key, keeping a key away from every other
-route, and that an acknowledged revision survives a crash, are only tested.
+route, each refusal's status and message, and that an acknowledged revision survives a crash, are
+only tested.
 
-**Proved for every route:** an employer's plan and a claim's carrier exist.
+**Proved for every route:** an employer's plan and a claim's carrier exist, no claim is given a date
+after tomorrow, and no carrier is added under another's name. Which names count as the same is only
+tested.
 
 Every proof about saved data assumes that the library's store works as it says.
 
@@ -110,7 +144,8 @@ Every proof about saved data assumes that the library's store works as it says.
 claim's number is unique, and the limits on rows.
 
 **Only tested,** besides what's named above: that a rater's edit saves what was sent, who may use
-each route, live events, and revisions that overlap with readers, other edits, crashes and disk
-faults. src/model.tests compares the JSON, the CSV and the events with a plain model after generated
-edits. test/largest.py runs the largest employer through the built server, and compares its
-worksheet with one worked out in fractions.
+each route, removing an admin, live events, and revisions that overlap with readers, other edits,
+crashes and disk faults. src/model.tests compares the JSON, the CSV and the events with a plain model
+after generated edits. test/largest.py runs the largest employer through the built server, and
+compares its worksheet with one worked out in fractions. test/upgrade.py starts it on data that an
+earlier release saved, and expects the same mod.
