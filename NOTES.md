@@ -11,16 +11,38 @@ None.
    places, with halves rounded up.
 4. Once a revision to a claim is saved, nobody who then asks is shown a worksheet that was computed
    before it. The same goes for every other figure behind the worksheet.
-5. A higher claim never lowers an employer's mod.
-6. A carrier can revise the values and dates of its own claims, and can see or change nothing else.
+5. A higher claim whose `medical_only` is unchanged never lowers an employer's mod.
+6. A carrier can revise the values, dates and medical-only marks of its own claims, and can see or
+   change nothing else.
 7. A carrier never moves a claim's date back, and a revision dated before it changes nothing.
 8. A worksheet names exactly the years of its period that have no payroll.
 9. Data that an earlier release saved opens, and gives the same mods.
+10. A claim's counted parts are never negative, never exceed its primary and excess parts, and
+    together never exceed the loss limit.
+11. No mod exceeds its band's maximum.
+12. Setting a loss limit, a medical-only share or a maximum where there was none never raises a mod.
+    With none set, every claim counts in full and the mod is the formula's.
+13. A plan's loss limit is never below its split point.
 
 ## Other rules
 - There's one rating office, whose raters all share the employers.
-- The formula in README.md is the whole of it. It has no cap on a claim or on the mod, and no
-  reduction for medical-only claims. Fractions of a cent are kept and shown.
+- The formula in README.md is the whole of it. Fractions of a cent are kept and shown.
+- A plan may have a `loss_limit`, which is an amount, and a `medical_only_share`, which is a ratio.
+  Each band may have a `max_mod`, from 1.00 to 999.99 with up to two places. Plans and worksheets
+  show one that's unset as null. One that's out of range gets 400 naming it.
+- In a change to a plan, null clears the limit or the share, and leaving one out keeps it. Bands are
+  replaced whole, so one that's sent without a `max_mod` has none.
+- Adding or changing a plan so that its limit is below its split point gets 400 naming `loss_limit`,
+  even if only the split point was sent.
+- Claims and the worksheet's claim lines show `medical_only`, which starts false. From a rater, null
+  means false, and a change that leaves it out keeps it. In a carrier's revision, null or leaving it
+  out keeps it. Any value but true, false or null gets 400 naming it.
+- A new limit, share, maximum or mark refreshes the worksheet, even if the mod stays the same.
+- If no losses are expected, `mod_before_maximum` is null too, and `max_mod` is still the band's.
+- Every row of the CSV has ten columns. A claim's end with "Medical only" ("yes" or "no"), "Counted
+  primary" and "Counted excess". "Loss limit" and "Medical-only share" follow "Split point", and "Mod
+  before maximum" and "Maximum mod" come just above "Years without payroll". Each of those four has
+  its figure, or "none", in the mod's column.
 - An employer's experience period is the three policy years from its `first_year`. Payroll and claims
   of other years are kept but not counted, and the worksheet says how many there are.
 - A worksheet lists payroll by year and class code, and claims by year and then as they were entered.
