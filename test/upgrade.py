@@ -1,9 +1,13 @@
 #!/usr/bin/env python3
-"""Starts the built server on data that the release before dated claims saved.
+"""Starts the built server on data that earlier releases saved, so don't write it again with a later one.
 
-That release wrote old_data/, so don't write it again with a later one. It has README.md's plan, and
-Acme with 2,500,000 of payroll in each of its years. Two carriers are both named Mutual, and each has
-a key and a claim WC-1 of 65,000. This isn't a scene, since those can't check a real password hash.
+Both folders have README.md's plan, and Acme with 2,500,000 of payroll in each of its years.
+- old_data/ is from before dated claims. Two carriers are both named Mutual, and each has a key and a
+  claim WC-1 of 65,000.
+- data_before_limits/ is from before loss limits. It has WC-1 of 2,000,000, with a date, and WC-2 of
+  20,000.
+
+This isn't a scene, since those can't check a real password hash.
 """
 import contextlib, http.client, json, os, pathlib, shutil, subprocess
 
@@ -77,3 +81,13 @@ with server(ADMIN):
     call(admin, "GET", acme, status=401)
     call(None, "POST", "/login", ADMIN, 401)
     call(KEYS[0], "POST", "/revisions", {"number": "WC-1", "reported_value": 3000, "valued_on": "2020-11-30"})
+
+shutil.rmtree("data")
+shutil.copytree(old_data.with_name("data_before_limits"), "data")
+
+with server(ADMIN):
+    admin = call(None, "POST", "/login", ADMIN)["token"]
+    acme = "/employers/" + call(admin, "GET", "/employers")["items"][0]["id"]
+    sheet = call(admin, "GET", f"{acme}/worksheet")
+    assert (sheet["mod"], sheet["totals"]["adjusted_actual"]) == ("2.95", "294500.00")
+    assert [line["valued_on"] for line in sheet["claims"]] == ["2026-11-30", None]

@@ -1,0 +1,2 @@
+
+356950275 6497 15 2 4038
