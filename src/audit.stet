@@ -7,7 +7,7 @@ import ./plan { Band }
 import ./state { Claim, State }
 import ./worksheet { ClaimLine, PayrollLine, Totals, Worksheet }
 
-// It has the employer's name and period, and its own plan's split point.
+// It has the employer's name and period, and its own plan's split point and settings.
 pub spec fn has_heading_of(sheet: Worksheet, state: State, employer_id: Str) -> Bool {
   employer = state.employers.row(employer_id) else return false
   plan = state.plans.row(employer.plan_id) else return false
@@ -16,8 +16,15 @@ pub spec fn has_heading_of(sheet: Worksheet, state: State, employer_id: Str) -> 
     and sheet.last_year == employer.first_year + 2
     and sheet.plan == plan.name
     and shows(sheet.split_point, plan.split_point.units, 2)
+    and shows_setting(sheet.loss_limit, plan.loss_limit?.units, 2)
     and sheet.version.employer == employer.revision
     and sheet.version.plan == plan.revision
+}
+
+// A setting is missing from the worksheet just when it's unset.
+spec fn shows_setting(text: Text?, units: Int?, places: Int) -> Bool {
+  set = units else return text is none
+  text is some(shown) and shows(shown, set, places)
 }
 
 // It has one line for each of the employer's payroll rows in the period, and no others.
@@ -135,6 +142,25 @@ pub spec fn is_split_at(line: ClaimLine, split_point: [u8]) -> Bool {
     and (value_of(line.excess) == 0 or value_of(line.primary) == value_of(split_point))
 }
 
+// A claim counts for the lower of its value and the loss limit, split at the split point.
+pub spec fn is_counted_as(line: ClaimLine, sheet: Worksheet) -> Bool {
+  reported = value_of(line.reported_value)
+  limited = if sheet.loss_limit is some(limit) { min(reported, value_of(limit)) } else { reported }
+  primary = min(limited, value_of(sheet.split_point))
+  value_of(line.counted_primary) == primary and value_of(line.counted_excess) == limited - primary
+}
+
+// Neither counted part is negative or more than the reported one, and together they're within the
+// loss limit.
+pub spec fn counts_for_no_more(line: ClaimLine, loss_limit: Text?) -> Bool {
+  (primary, excess) = (value_of(line.counted_primary), value_of(line.counted_excess))
+  is_number(line.counted_primary)
+    and is_number(line.counted_excess)
+    and 0 <= primary <= value_of(line.primary)
+    and 0 <= excess <= value_of(line.excess)
+    and if loss_limit is some(limit) { primary + excess <= value_of(limit) }
+}
+
 // A number has no sign, so neither part is negative.
 spec fn are_parts_of(total: [u8], primary: [u8], excess: [u8]) -> Bool {
   is_number(total)
@@ -155,6 +181,10 @@ pub spec fn claims_add_up(lines: [ClaimLine], totals: Totals) -> Bool {
     and value_of(totals.actual_losses) == lines.sum(line => value_of(line.reported_value))
     and value_of(totals.actual_primary) == lines.sum(line => value_of(line.primary))
     and value_of(totals.actual_excess) == lines.sum(line => value_of(line.excess))
+    and is_number(totals.counted_primary)
+    and is_number(totals.counted_excess)
+    and value_of(totals.counted_primary) == lines.sum(line => value_of(line.counted_primary))
+    and value_of(totals.counted_excess) == lines.sum(line => value_of(line.counted_excess))
 }
 
 // The weighting and ballast are from the highest band of the employer's plan that it reaches.
@@ -184,10 +214,10 @@ pub spec fn follows_formula(totals: Totals) -> Bool {
     and is_number(totals.weighted_expected_excess)
     and is_number(totals.adjusted_actual)
     and is_number(totals.adjusted_expected)
-    and weighted_actual * one == weighting * value_of(totals.actual_excess)
+    and weighted_actual * one == weighting * value_of(totals.counted_excess)
     and weighted_expected * one == (one - weighting) * value_of(totals.expected_excess)
     and value_of(totals.adjusted_actual)
-      == value_of(totals.actual_primary) + weighted_actual + weighted_expected + ballast
+      == value_of(totals.counted_primary) + weighted_actual + weighted_expected + ballast
     and value_of(totals.adjusted_expected) == value_of(totals.expected_losses) + ballast
 }
 

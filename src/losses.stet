@@ -1,6 +1,6 @@
 // The figures of one line on a worksheet: a claim's actual losses, or a payroll row's expected
 // ones.
-import ./figures { Figure, LossRate, Money, Ratio, units_per_cent, whole }
+import ./figures { exactly, Figure, LossRate, Money, Ratio, units_per_cent, whole }
 
 // Neither part can be negative, since both are Money.
 pub data Split { primary: Money, excess: Money }
@@ -13,6 +13,20 @@ pub fn split(reported_value: Money, split_point: Money) -> Split {
 
   primary = min(reported_value, split_point)
   Split { primary, excess: reported_value - primary }
+}
+
+// The values of a plan that say what a claim counts for.
+pub data Terms { split_point: Money, loss_limit: Money? = none }
+
+// What a claim counts for in the formula: its value up to the loss limit, split at the split point.
+pub fn counted_losses(reported_value: Money, terms: Terms) -> Losses {
+  claim never panics
+  claim result.primary.units + result.excess.units == result.total.units
+  claim result.total.units <= reported_value.units * units_per_cent
+
+  limited = min(reported_value, terms.loss_limit else reported_value)
+  parts = split(limited, terms.split_point)
+  Losses { total: exactly(limited), primary: exactly(parts.primary), excess: exactly(parts.excess) }
 }
 
 // One class code's payroll for one year, and the rates that apply to it.

@@ -4,6 +4,18 @@ expect split(15_000, 15_000) == Split { primary: 15_000, excess: 0 }
 expect split(15_000.01, 15_000) == Split { primary: 15_000, excess: 0.01 }
 expect split(40, 0) == Split { primary: 0, excess: 40 }
 
+fn counted(reported_value: Money, terms: Terms) -> Text {
+  losses = counted_losses(reported_value, terms)
+  "{losses.primary.text()} + {losses.excess.text()}"
+}
+
+const limited = Terms { split_point: 15_000, loss_limit: 200_000 }
+
+expect counted(2_000_000, Terms { split_point: 15_000 }) == "15000.00 + 1985000.00"
+expect counted(199_999.99, limited) == "15000.00 + 184999.99"
+expect counted(200_000.01, limited) == "15000.00 + 185000.00"
+expect counted(40, Terms { split_point: 0, loss_limit: 0 }) == "0.00 + 0.00"
+
 fn shown(payroll: Money, expected_loss_rate: LossRate, discount_ratio: Ratio) -> Text {
   losses = expected_losses(Exposure { payroll, expected_loss_rate, discount_ratio })
   "{losses.total.text()} = {losses.primary.text()} + {losses.excess.text()}"

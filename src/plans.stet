@@ -19,17 +19,29 @@ pub fn add_routes(edit router: http.Router<Text>) {
   })
 }
 
-data PlanFields is Json { name: Name, split_point: Money, bands: Bands }
-data PlanReply is Json { id: Text, name: Text, split_point: Money, bands: Bands }
+data PlanFields is Json { name: Name, split_point: Money, loss_limit: Money?, bands: Bands }
+data PlanReply { id: Text, name: Text, split_point: Money, loss_limit: Money?, bands: Bands }
+PlanReply is Json { writes_null = true }
 
 fn reply(id: Str, plan: Plan) -> PlanReply {
-  PlanReply { id, name: plan.name, split_point: plan.split_point, bands: plan.bands }
+  Plan { name, split_point, loss_limit, bands, .. } = plan
+  PlanReply { id, name, split_point, loss_limit, bands }
+}
+
+fn plan_of(fields: PlanFields, revision: Int) -> Plan {
+  PlanFields { name, split_point, loss_limit, bands } = fields
+  plan = Plan { name, split_point, loss_limit, bands, revision }
+  if plan.has_limit_below_split() {
+    fail error.with_field(error.bad_request("can't be below the split point"), "loss_limit")
+  }
+
+  plan
 }
 
 fn create(caller: SignedIn<Text>, request: Request, fields: PlanFields) -> Response {
   database.write(request, caller, (state, tx) => {
     id = tx.new_id()
-    plan = Plan { name: fields.name, split_point: fields.split_point, bands: fields.bands }
+    plan = plan_of(fields, revision: 1)
     state.plans.insert(id, plan)
     Created(reply(id, plan)).respond()
   })
@@ -53,13 +65,14 @@ fn change(
 ) -> Response {
   database.write(request, caller, (state, _) => {
     current = error.found(state.plans.get(id))
-    PlanFields { name, split_point, bands } = patch.applied_to(PlanFields {
+    fields = patch.applied_to(PlanFields {
       name: current.name,
       split_point: current.split_point,
+      loss_limit: current.loss_limit,
       bands: current.bands,
     })
 
-    plan = Plan { ..current, name, split_point, bands }
+    plan = plan_of(fields, current.revision)
     if plan != current {
       state.plans.put(id, Plan { ..plan, revision: current.revision + 1 })
     }

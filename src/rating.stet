@@ -1,12 +1,12 @@
 // Works out an employer's mod from its payroll and its claims:
 //
-//     actual primary + W × actual excess + (1 − W) × expected excess + B
-//     ------------------------------------------------------------------
-//                           expected losses + B
+//     counted primary + W × counted excess + (1 − W) × expected excess + B
+//     --------------------------------------------------------------------
+//                            expected losses + B
 //
 // W is the weighting value for the employer's size, and B is the ballast value.
 import ./figures { exactly, Figure, Money, units_per_cent, whole }
-import ./losses { expected_losses, Exposure, Losses, max_line_units, split }
+import ./losses { counted_losses, expected_losses, Exposure, Losses, max_line_units, split, Terms }
 import ./plan { Band, band_for, Bands }
 
 // The most that one employer may have. At these sizes no figure can overflow.
@@ -15,7 +15,8 @@ pub const max_claims = 50_000
 
 pub data Rating {
   expected: Losses,
-  actual: Losses,
+  actual: Losses,   // as they were reported
+  counted: Losses,  // what the formula takes of those
   band: Band,
   weighted_actual_excess: Figure<16>,
   weighted_expected_excess: Figure<16>,
@@ -24,7 +25,7 @@ pub data Rating {
   mod: Figure<2>?,  // none if no losses are expected, as there's nothing to compare with
 }
 
-pub fn rate(exposures: [Exposure], claims: [Money], split_point: Money, bands: Bands) -> Rating {
+pub fn rate(exposures: [Exposure], claims: [Money], terms: Terms, bands: Bands) -> Rating {
   require exposures.size <= max_payroll_rows and claims.size <= max_claims
   claim never panics
 
@@ -34,8 +35,12 @@ pub fn rate(exposures: [Exposure], claims: [Money], split_point: Money, bands: B
   claim result.expected.primary.units + result.expected.excess.units == result.expected.total.units
   claim result.actual.total.units == claims.sum(value => value.units) * units_per_cent
   claim result.actual.primary.units
-    == claims.sum(value => split(value, split_point).primary.units) * units_per_cent
+    == claims.sum(value => split(value, terms.split_point).primary.units) * units_per_cent
   claim result.actual.primary.units + result.actual.excess.units == result.actual.total.units
+  claim result.counted.primary.units
+    == claims.sum(value => counted_losses(value, terms).primary.units)
+  claim result.counted.excess.units
+    == claims.sum(value => counted_losses(value, terms).excess.units)
 
   claim result.band == band_for(bands, result.expected.total)
   claim follows_formula(result)
@@ -45,16 +50,18 @@ pub fn rate(exposures: [Exposure], claims: [Money], split_point: Money, bands: B
   }
 
   expected = total_expected(exposures)
-  actual = total_actual(claims, split_point)
+  actual = total_actual(claims, terms.split_point)
+  counted = total_counted(claims, terms)
   band = band_for(bands, expected.total)
   ballast = exactly(band.ballast).units
-  weighted_actual = actual.excess.units * band.weighting.units
+  weighted_actual = counted.excess.units * band.weighting.units
   weighted_expected = expected.excess.units * (whole - band.weighting.units)
-  above = (actual.primary.units + ballast) * whole + weighted_actual + weighted_expected
+  above = (counted.primary.units + ballast) * whole + weighted_actual + weighted_expected
   below = (expected.total.units + ballast) * whole
   Rating {
     expected,
     actual,
+    counted,
     band,
     weighted_actual_excess: Figure { units: weighted_actual },
     weighted_expected_excess: Figure { units: weighted_expected },
@@ -92,6 +99,23 @@ fn total_actual(claims: [Money], split_point: Money) -> Losses {
   losses_of(total * units_per_cent, primary * units_per_cent)
 }
 
+fn total_counted(claims: [Money], terms: Terms) -> Losses {
+  require claims.size <= max_claims
+  claim never panics
+  claim result.total.units <= max_claims * max_line_units
+
+  var primary: i128 = 0, excess: i128 = 0
+  for done, value in claims {
+    invariant 0 <= primary and 0 <= excess and primary + excess <= done * max_line_units
+
+    line = counted_losses(value, terms)
+    primary += line.primary.units
+    excess += line.excess.units
+  }
+
+  losses_of(primary + excess, primary)
+}
+
 fn losses_of(total: i128, primary: i128) -> Losses {
   Losses {
     total: Figure { units: total },
@@ -107,13 +131,13 @@ fn round_half_up(above: i128, below: i128) -> Figure<2> {
 
 // The formula at the top of this file, with each term at 16 places.
 spec fn follows_formula(rating: Rating) -> Bool {
-  Rating { expected, actual, band, .. } = rating
+  Rating { expected, counted, band, .. } = rating
   weighting = band.weighting.units
   ballast = band.ballast.units * 100_000_000_000_000
-  rating.weighted_actual_excess.units == weighting * actual.excess.units
+  rating.weighted_actual_excess.units == weighting * counted.excess.units
     and rating.weighted_expected_excess.units == (10_000 - weighting) * expected.excess.units
     and rating.adjusted_actual.units
-      == actual.primary.units * 10_000
+      == counted.primary.units * 10_000
         + rating.weighted_actual_excess.units
         + rating.weighted_expected_excess.units
         + ballast
@@ -131,24 +155,20 @@ pub proof fn worse_claim_is_never_rewarded(
   claims: [Money],
   revised: [Money],
   at: Size,
-  split_point: Money,
+  terms: Terms,
   bands: Bands,
 ) {
   require exposures.size <= max_payroll_rows and at < claims.size <= max_claims
   require revised.size == claims.size and revised[at] >= claims[at]
   require revised == claims.with_item_at(at, revised[at])
 
-  claim (rate(exposures, revised, split_point, bands).mod?.units else 0)
-    >= (rate(exposures, claims, split_point, bands).mod?.units else 0)
+  claim (rate(exposures, revised, terms, bands).mod?.units else 0)
+    >= (rate(exposures, claims, terms, bands).mod?.units else 0)
 }
 
 // An employer with no claims never gets a mod above 1.00.
-pub proof fn clean_record_is_never_penalized(
-  exposures: [Exposure],
-  split_point: Money,
-  bands: Bands,
-) {
+pub proof fn clean_record_is_never_penalized(exposures: [Exposure], terms: Terms, bands: Bands) {
   require exposures.size <= max_payroll_rows
 
-  claim if rate(exposures, [], split_point, bands).mod is some(mod) { mod.units <= 100 }
+  claim if rate(exposures, [], terms, bands).mod is some(mod) { mod.units <= 100 }
 }

@@ -11,13 +11,20 @@ fn two_bands() -> Bands {
   ]
 }
 
+fn split_at(split_point: Money) -> Terms { Terms { split_point } }
+
 // A payroll row whose expected losses are a hundredth of its payroll, 40% of them primary.
 fn row(payroll: Money) -> Exposure {
   Exposure { payroll, expected_loss_rate: 1, discount_ratio: 0.4 }
 }
 
 test "a worksheet that was worked by hand" {
-  rating = rate([row(2_500_000), row(5_000_000)], [4_000, 15_000, 65_000.50], 15_000, two_bands())
+  rating = rate(
+    [row(2_500_000), row(5_000_000)],
+    [4_000, 15_000, 65_000.50],
+    split_at(15_000),
+    two_bands(),
+  )
   expect rating.expected.total.text() == "75000.00"
   expect rating.expected.excess.text() == "45000.00"
   expect rating.actual.primary.text() == "34000.00"
@@ -30,23 +37,23 @@ test "a worksheet that was worked by hand" {
 }
 
 test "a half is rounded up, and a cent less is rounded down" {
-  expect rate([row(7_500_000)], [34_999.99], 50_000, two_bands()).mod?.text() == "1.00"
-  expect rate([row(7_500_000)], [35_000], 50_000, two_bands()).mod?.text() == "1.01"
+  expect rate([row(7_500_000)], [34_999.99], split_at(50_000), two_bands()).mod?.text() == "1.00"
+  expect rate([row(7_500_000)], [35_000], split_at(50_000), two_bands()).mod?.text() == "1.01"
 }
 
 // Rounding the expected losses to the cent would make this exactly 1.005.
 test "a fraction of a cent can decide the mod" {
-  expect rate([row(100_000.01)], [1_005], 15_000, one_band(1, 0)).mod?.text() == "1.00"
+  expect rate([row(100_000.01)], [1_005], split_at(15_000), one_band(1, 0)).mod?.text() == "1.00"
 }
 
 test "a band starts exactly at its expected losses" {
-  expect rate([row(4_999_999.99)], [], 15_000, two_bands()).band.ballast == 20_000
-  expect rate([row(5_000_000)], [], 15_000, two_bands()).band.ballast == 25_000
+  expect rate([row(4_999_999.99)], [], split_at(15_000), two_bands()).band.ballast == 20_000
+  expect rate([row(5_000_000)], [], split_at(15_000), two_bands()).band.ballast == 25_000
 }
 
 test "there's no mod without expected losses" {
-  expect rate([], [500], 15_000, two_bands()).mod is none
-  expect rate([row(0)], [], 15_000, one_band(0, 0)).mod is none
+  expect rate([], [500], split_at(15_000), two_bands()).mod is none
+  expect rate([row(0)], [], split_at(15_000), one_band(0, 0)).mod is none
 }
 
 test "the largest figures stay exact" {
@@ -58,11 +65,12 @@ test "the largest figures stay exact" {
   })
 
   claims = List.filled(max_claims, most)
-  rating = rate(rows, claims, 0.01, one_band(0.9999, most))
+  rating = rate(rows, claims, split_at(0.01), one_band(0.9999, most))
   expect rating.expected.total.text() == "49999999999999500.00"
   expect rating.actual.excess.text() == "49999999999999000.00"
   expect rating.mod?.text() == "1.00"
 
   tiny = Exposure { payroll: 0.01, expected_loss_rate: 0.0001, discount_ratio: 1 }
-  expect rate([tiny], claims, most, one_band(0, 0)).mod?.text() == "4999999999999950000000000.00"
+  expect rate([tiny], claims, split_at(most), one_band(0, 0)).mod?.text()
+    == "4999999999999950000000000.00"
 }

@@ -21,6 +21,9 @@ pub const sample_plan = `{"name":"2027","split_point":15000,"bands":[`
   + `{"expected_losses_from":0,"weighting":0.05,"ballast":20000},`
   + `{"expected_losses_from":50000,"weighting":0.10,"ballast":25000}]}`
 
+// The same, with every optional setting.
+pub const limited_plan = sample_plan.replace(`"bands"`, `"loss_limit":200000,"bands"`)
+
 // Adds an employer whose experience period is 2023 to 2025, and returns its path.
 pub fn add_employer(rater: TestClient, name: Str, plan_id: Str) -> Text {
   body = json.object().put("name", name).put("plan_id", plan_id).put("first_year", 2023).finish()
@@ -86,6 +89,8 @@ pub fn Office.enter_one_claim(self) -> Text {
 
   @add_claim("WC-1", 65_000)
 }
+
+pub fn Office.change_plan(self, body: Str) -> Reply { @admin.patch("/plans/{@plan_id}", body) }
 
 pub fn Office.worksheet(self) -> Reply { @admin.get("{@acme}/worksheet") }
 

@@ -5,7 +5,7 @@ import server/saved_state { Tx }
 import server/store
 import ./figures { Money }
 import ./freshness
-import ./losses { Exposure }
+import ./losses { Exposure, Terms }
 import ./plan { Bands }
 import ./rating { max_claims, max_payroll_rows }
 import ./valuation
@@ -14,7 +14,19 @@ pub type Name = Text
   where not it.is_blank() and it.char_count() <= 200, "must be 1 to 200 characters"
 
 // `revision` rises with each change to the plan.
-pub data Plan { name: Name, split_point: Money, bands: Bands, revision: Int = 1 }
+pub data Plan {
+  name: Name,
+  split_point: Money,
+  bands: Bands,
+  revision: Int = 1,
+  loss_limit: Money? = none,
+}
+
+pub fn Plan.terms(self) -> Terms { Terms { split_point: @split_point, loss_limit: @loss_limit } }
+
+pub fn Plan.has_limit_below_split(self) -> Bool {
+  @loss_limit is some(limit) and limit < @split_point
+}
 
 pub type Year = Int where 1900 <= it <= 9997
 
@@ -140,6 +152,13 @@ pub State is saved_state.Stored {
     if not tx.skips_proof {
       proved require freshness.follows(after, before)
     }
+
+    limits_fit = plans.all_changes(before.plans, (_, _, now) => {
+      not (now is some(plan) and plan.has_limit_below_split())
+    })
+
+    kept_limits_fit = tx.keeps_rule("a loss limit isn't below its split point", limits_fit)
+    proved require kept_limits_fit
 
     plan_exists = employers.all_new_values(before.employers, it => it.plan_id, id => plans.has(id))
     kept_plan_exists = tx.keeps_rule("an employer's plan exists", plan_exists)

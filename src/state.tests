@@ -71,6 +71,19 @@ test "a new carrier can't have another's name" {
     == "a new carrier's name is its own"
 }
 
+fn limit_losses(edit state: State, limit: Money) {
+  _ = state.plans.update("plan", it => {
+    it.loss_limit = limit
+    it.revision += 1
+  })
+}
+
+test "no plan's loss limit is below its split point" {
+  expect broken_by(state => limit_losses(edit state, 15_000)) is none
+  expect broken_by(state => limit_losses(edit state, 14_999.99))
+    == "a loss limit isn't below its split point"
+}
+
 fn date_claim(edit state: State, date: Str) {
   state.save_claim("acme", "0", Claim { ..claim_of("mutual", 0), valued_on: Date.parse(date) })
 }

@@ -7,7 +7,7 @@ import time { Date }
 import ./audit
 import ./experience
 import ./figures { Figure, Money, money_text, rate_text, value_of }
-import ./losses { expected_losses, Exposure, split }
+import ./losses { counted_losses, expected_losses, Exposure, split, Terms }
 import ./rating
 import ./state { Claim, State, Version }
 
@@ -31,6 +31,8 @@ pub data ClaimLine {
   primary: Text,
   excess: Text,
   valued_on: Date?,
+  counted_primary: Text,
+  counted_excess: Text,
 }
 
 pub ClaimLine is Json { writes_null = true }
@@ -42,6 +44,8 @@ pub data Totals is Json {
   actual_losses: Text,
   actual_primary: Text,
   actual_excess: Text,
+  counted_primary: Text,
+  counted_excess: Text,
   weighting: Text,
   ballast: Text,
   weighted_actual_excess: Text,
@@ -58,6 +62,7 @@ pub data Worksheet {
   first_year: Int,
   last_year: Int,
   split_point: Text,
+  loss_limit: Text?,
   payroll: List<PayrollLine>,
   claims: List<ClaimLine>,
   payroll_rows_outside_period: Int,
@@ -77,6 +82,8 @@ pub fn compute(state: State, employer_id: Str, now: Moment) -> Worksheet {
   claim audit.has_claims_of(result, state, employer_id)
   claim every line in result.payroll { audit.is_multiplied_out(line) }
   claim every line in result.claims { audit.is_split_at(line, result.split_point) }
+  claim every line in result.claims { audit.is_counted_as(line, result) }
+  claim every line in result.claims { audit.counts_for_no_more(line, result.loss_limit) }
   claim audit.payroll_adds_up(result.payroll, result.totals)
   claim audit.claims_add_up(result.claims, result.totals)
   claim audit.has_band_of(result.totals, state, employer_id)
@@ -91,12 +98,13 @@ pub fn compute(state: State, employer_id: Str, now: Moment) -> Worksheet {
   exposures = payroll_rows.map(((_, exposure)) => exposure)
   proof payroll_columns_add_up(payroll, exposures)
 
+  terms = plan.terms()
   claim_rows = experience.claims_of(state, employer_id, employer.first_year)
-  claims = claim_rows.map(((key, row)) => claim_line(state, key.1, row, plan.split_point))
+  claims = claim_rows.map(((key, row)) => claim_line(state, key.1, row, terms))
   values = claim_rows.map(((_, row)) => row.reported_value)
-  proof claim_columns_add_up(claims, values, plan.split_point)
+  proof claim_columns_add_up(claims, values, terms)
 
-  rated = rating.rate(exposures, values, plan.split_point, plan.bands)
+  rated = rating.rate(exposures, values, terms, plan.bands)
   Worksheet {
     version: Version { employer: employer.revision, plan: plan.revision },
     computed_at: now,
@@ -105,6 +113,7 @@ pub fn compute(state: State, employer_id: Str, now: Moment) -> Worksheet {
     first_year: employer.first_year,
     last_year: experience.last_year(employer.first_year),
     split_point: money_text(plan.split_point),
+    loss_limit: plan.loss_limit.map(limit => money_text(limit)),
     payroll_rows_outside_period: state.payroll.count_under(employer_id) - payroll.size,
     claims_outside_period: state.claims.count_under(employer_id) - claims.size,
     years_without_payroll: experience.years_without_payroll(payroll_rows, employer.first_year),
@@ -133,12 +142,13 @@ fn payroll_line(year: Int, class_code: Str, exposure: Exposure) -> PayrollLine {
   }
 }
 
-fn claim_line(state: State, id: Str, row: Claim, split_point: Money) -> ClaimLine {
+fn claim_line(state: State, id: Str, row: Claim, terms: Terms) -> ClaimLine {
   claim result.id == id and audit.shows_claim(result, row, state)
-  claim has_parts_of(result, row.reported_value, split_point)
+  claim has_parts_of(result, row.reported_value, terms)
 
   carrier = state.carriers.get(row.carrier_id) else panic("a claim's carrier exists")
-  parts = split(row.reported_value, split_point)
+  parts = split(row.reported_value, terms.split_point)
+  counted = counted_losses(row.reported_value, terms)
   ClaimLine {
     id,
     year: row.year,
@@ -148,6 +158,8 @@ fn claim_line(state: State, id: Str, row: Claim, split_point: Money) -> ClaimLin
     primary: money_text(parts.primary),
     excess: money_text(parts.excess),
     valued_on: row.valued_on,
+    counted_primary: counted.primary.text(),
+    counted_excess: counted.excess.text(),
   }
 }
 
@@ -159,6 +171,8 @@ fn totals_of(rated: rating.Rating) -> Totals {
     actual_losses: rated.actual.total.text(),
     actual_primary: rated.actual.primary.text(),
     actual_excess: rated.actual.excess.text(),
+    counted_primary: rated.counted.primary.text(),
+    counted_excess: rated.counted.excess.text(),
     weighting: rate_text(rated.band.weighting),
     ballast: money_text(rated.band.ballast),
     weighted_actual_excess: rated.weighted_actual_excess.text(),

@@ -16,12 +16,14 @@ test "a worksheet shows each line's figures, the totals and the mod" {
         + `"expected_primary":"10000.00","expected_excess":"15000.00"}`
     expect sheet.json_at("claims.2").ends_with(
       `"year":2025,"carrier":"Mutual","number":"WC-3","reported_value":"65000.00",`
-        + `"primary":"15000.00","excess":"50000.00","valued_on":null}`
+        + `"primary":"15000.00","excess":"50000.00","valued_on":null,`
+        + `"counted_primary":"15000.00","counted_excess":"50000.00"}`
     )
     expect sheet.json_at("totals")
       == `{"expected_losses":"75000.00","expected_primary":"30000.00",`
         + `"expected_excess":"45000.00","actual_losses":"84000.00","actual_primary":"34000.00",`
-        + `"actual_excess":"50000.00","weighting":"0.1000","ballast":"25000.00",`
+        + `"actual_excess":"50000.00","counted_primary":"34000.00","counted_excess":"50000.00",`
+        + `"weighting":"0.1000","ballast":"25000.00",`
         + `"weighted_actual_excess":"5000.00","weighted_expected_excess":"40500.00",`
         + `"adjusted_actual":"104500.00","adjusted_expected":"100000.00"}`
     expect sheet.text_at("mod") == "1.05"
