@@ -17,6 +17,7 @@ pub spec fn has_heading_of(sheet: Worksheet, state: State, employer_id: Str) -> 
     and sheet.plan == plan.name
     and shows(sheet.split_point, plan.split_point.units, 2)
     and shows_setting(sheet.loss_limit, plan.loss_limit?.units, 2)
+    and shows_setting(sheet.medical_only_share, plan.medical_only_share?.units, 4)
     and sheet.version.employer == employer.revision
     and sheet.version.plan == plan.revision
 }
@@ -120,6 +121,7 @@ pub spec fn shows_claim(line: ClaimLine, row: Claim, state: State) -> Bool {
   line.year == row.year
     and line.number == row.number
     and line.valued_on == row.valued_on
+    and line.medical_only == row.medical_only
     and state.carriers.row(row.carrier_id) is some(carrier)
     and line.carrier == carrier.name
     and shows(line.reported_value, row.reported_value.units, 2)
@@ -142,12 +144,20 @@ pub spec fn is_split_at(line: ClaimLine, split_point: [u8]) -> Bool {
     and (value_of(line.excess) == 0 or value_of(line.primary) == value_of(split_point))
 }
 
-// A claim counts for the lower of its value and the loss limit, split at the split point.
+// A claim counts for the lower of its value and the loss limit, split at the split point. If
+// it's medical-only, both parts are multiplied by any share.
 pub spec fn is_counted_as(line: ClaimLine, sheet: Worksheet) -> Bool {
   reported = value_of(line.reported_value)
   limited = if sheet.loss_limit is some(limit) { min(reported, value_of(limit)) } else { reported }
   primary = min(limited, value_of(sheet.split_point))
-  value_of(line.counted_primary) == primary and value_of(line.counted_excess) == limited - primary
+  share = if line.medical_only and sheet.medical_only_share is some(set) {
+    value_of(set)
+  } else {
+    one
+  }
+
+  value_of(line.counted_primary) * one == primary * share
+    and value_of(line.counted_excess) * one == (limited - primary) * share
 }
 
 // Neither counted part is negative or more than the reported one, and together they're within the

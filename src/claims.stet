@@ -22,6 +22,7 @@ data ClaimFields is Json {
   year: Year,
   reported_value: Money,
   valued_on: Date?,
+  medical_only: Bool?,  // Null means false.
 }
 
 data ClaimReply {
@@ -31,13 +32,14 @@ data ClaimReply {
   year: Int,
   reported_value: Money,
   valued_on: Date?,
+  medical_only: Bool,
 }
 
 ClaimReply is Json { writes_null = true }
 
 fn reply(id: Str, row: Claim) -> ClaimReply {
-  Claim { carrier_id, number, year, reported_value, valued_on } = row
-  ClaimReply { id, carrier_id, number, year, reported_value, valued_on }
+  Claim { carrier_id, number, year, reported_value, valued_on, medical_only } = row
+  ClaimReply { id, carrier_id, number, year, reported_value, valued_on, medical_only }
 }
 
 fn save(
@@ -47,8 +49,16 @@ fn save(
   fields: ClaimFields,
   now: Moment,
 ) -> ClaimReply {
-  ClaimFields { carrier_id, number, year, reported_value, valued_on } = fields
-  row = Claim { carrier_id, number, year, reported_value, valued_on }
+  ClaimFields { carrier_id, number, year, reported_value, valued_on, medical_only } = fields
+  row = Claim {
+    carrier_id,
+    number,
+    year,
+    reported_value,
+    valued_on,
+    medical_only: medical_only else false,
+  }
+
   _ = error.found(state.employers.get(employer_id))
   _ = error.check_field("carrier_id", state.carriers.get(carrier_id), "isn't a carrier")
 
@@ -89,9 +99,17 @@ fn change(
   patch: http.Patch<ClaimFields>,
 ) -> Response {
   database.write(request, caller, (state, tx) => {
-    Claim { carrier_id, number, year, reported_value, valued_on } =
+    Claim { carrier_id, number, year, reported_value, valued_on, medical_only } =
       error.found(state.claims.get((id, claim_id)))
-    fields = patch.applied_to(ClaimFields { carrier_id, number, year, reported_value, valued_on })
+    fields = patch.applied_to(ClaimFields {
+      carrier_id,
+      number,
+      year,
+      reported_value,
+      valued_on,
+      medical_only,
+    })
+
     http.json_of(200, save(edit state, id, claim_id, fields, tx.now))
   })
 }

@@ -24,6 +24,11 @@ pub fn exactly(amount: Money) -> Figure<12> {
   Figure { units: i128(amount.units) * units_per_cent }
 }
 
+// This keeps any fraction of a cent.
+pub fn share_of(amount: Money, share: Ratio) -> Figure<12> {
+  Figure { units: i128(amount.units) * share.units * (units_per_cent / whole) }
+}
+
 // Shows every digit that isn't a trailing zero, and always at least two places.
 pub fn Figure.text(self) -> Text {
   require 2 <= places <= 16

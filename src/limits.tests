@@ -1,7 +1,9 @@
 // How a plan limits what one claim can do to a mod.
 import tasks
-import server/scenarios { Reply }
-import ./scenes { Office, open_office, revise, sample_plan, with_server }
+import server/scenarios { Reply, kill, start }
+import ./scenes {
+  claim_of, limited_plan, marked, Office, open_office, revise, sample_plan, with_server,
+}
 
 with scenarios
 
@@ -90,5 +92,114 @@ test "when a new limit and a higher split point overlap, only one is saved" {
     statuses =
       simulate(only: [], () => tasks.map_index(2, at => office.change_plan(changes[at]).status()))
     expect statuses.sorted() == [200, 400]
+  })
+}
+
+test "a medical-only claim counts for the plan's share, to a fraction of a cent" {
+  with_server(() => {
+    office = open_office()
+    Office { admin, carrier_id, acme, .. } = office
+    path = office.enter_one_claim()
+    live = admin.stream("{acme}/worksheet/changes")
+    expect live.read_for(2s).size == 1
+    expect admin.patch(path, `{"medical_only":true}`).json_at("medical_only") == "true"
+    expect live.read_for(2s).size == 1
+    expect office.worksheet().json_at("claims.0.medical_only") == "true"
+    expect office.worksheet().json_at("medical_only_share") == "null"
+    expect office.worksheet().text_at("mod") == "0.86"
+
+    expect office.change_plan(`{"medical_only_share":0.3}`).json_at("medical_only_share")
+      == "0.3000"
+    expect live.read_for(2s).size == 1
+    expect office.worksheet().json_at("medical_only_share") == `"0.3000"`
+    expect counted(office.worksheet(), "claims.0") == "4500.00 + 15000.00"
+    expect office.worksheet().text_at("mod") == "0.72"
+    expect office.change_plan(`{"medical_only_share":0.3}`).status() == 200
+    expect admin.patch(path, `{"medical_only":true}`).status() == 200
+    expect live.read_for(2s).is_empty()
+    live.close()
+
+    small = claim_of(carrier_id, "WC-2", 1_000, year: 2025).replace(":1000}", ":1000.01}")
+    expect admin.post("{acme}/claims", marked(small, "true")).status() == 201
+    sheet = office.worksheet()
+    expect sheet.text_at("claims.1.counted_primary") == "300.003"
+    expect sheet.text_at("totals.counted_primary") == "4800.003"
+    expect sheet.text_at("totals.actual_primary") == "16000.01"
+    expect sheet.text_at("totals.adjusted_actual") == "71800.003"
+    expect sheet.text_at("mod") == "0.72"
+
+    expect office.change_plan(`{"medical_only_share":0}`).status() == 200
+    expect office.worksheet().text_at("mod") == "0.66"
+    expect office.change_plan(`{"medical_only_share":null}`).json_at("medical_only_share") == "null"
+    expect office.worksheet().text_at("mod") == "0.87"
+  })
+}
+
+test "the limit comes before the share, and a mark stays until a rater clears it" {
+  with_server(() => {
+    office = open_office()
+    admin = office.admin
+    path = office.enter_one_claim()
+    expect office.change_plan(`{"medical_only_share":0.3}`).status() == 200
+    expect office.change_plan(`{"loss_limit":200000}`).status() == 200
+    expect admin.patch(path, `{"reported_value":1000000,"medical_only":true}`).status() == 200
+    for step in 0..3 {
+      if step == 1 { expect admin.patch(path, `{"year":2025}`).status() == 200 }
+      if step == 2 {
+        kill()
+        start([])
+      }
+
+      expect counted(office.worksheet(), "claims.0") == "4500.00 + 55500.00"
+      expect office.worksheet().text_at("mod") == "0.76"
+    }
+
+    expect admin.patch(path, `{"medical_only":null}`).json_at("medical_only") == "false"
+    expect office.worksheet().text_at("mod") == "0.99"
+  })
+}
+
+test "a new claim isn't medical-only unless a rater says so" {
+  with_server(() => {
+    Office { admin, carrier_id, acme, .. } = open_office()
+    for at, (body, shown) in [
+      (claim_of(carrier_id, "WC-1", 1), "false"),
+      (marked(claim_of(carrier_id, "WC-2", 1), "null"), "false"),
+      (marked(claim_of(carrier_id, "WC-3", 1), "false"), "false"),
+      (marked(claim_of(carrier_id, "WC-4", 1), "true"), "true"),
+    ] {
+      expect admin.post("{acme}/claims", body).json_at("medical_only") == shown
+      expect admin.get("{acme}/claims").json_at("items.{at}.medical_only") == shown
+    }
+  })
+}
+
+test "a bad share or mark gets 400 naming its field, and changes nothing" {
+  with_server(() => {
+    office = open_office()
+    Office { admin, carrier_id, acme, .. } = office
+    path = office.enter_one_claim()
+    before = office.worksheet().body
+    for bad in ["1.0001", "0.12345", "-0.0001", "true", `""`] {
+      expect is_refused_for(
+        office.change_plan("\{\"medical_only_share\":{bad}}"),
+        "medical_only_share",
+      )
+      expect is_refused_for(
+        admin.post("/plans", limited_plan.replace("0.3", bad)),
+        "medical_only_share",
+      )
+    }
+
+    for bad in [`"yes"`, `"true"`, `""`, "1", "0", "[]", `{}`] {
+      for reply in [
+        admin.post("{acme}/claims", marked(claim_of(carrier_id, "WC-2", 1), bad)),
+        admin.patch(path, marked(`{"year":2025}`, bad)),
+      ] {
+        expect (bad, is_refused_for(reply, "medical_only")) == (bad, true)
+      }
+    }
+
+    expect office.worksheet().body == before
   })
 }

@@ -1,6 +1,6 @@
 // The figures of one line on a worksheet: a claim's actual losses, or a payroll row's expected
 // ones.
-import ./figures { exactly, Figure, LossRate, Money, Ratio, units_per_cent, whole }
+import ./figures { Figure, LossRate, Money, Ratio, share_of, units_per_cent, whole }
 
 // Neither part can be negative, since both are Money.
 pub data Split { primary: Money, excess: Money }
@@ -15,18 +15,27 @@ pub fn split(reported_value: Money, split_point: Money) -> Split {
   Split { primary, excess: reported_value - primary }
 }
 
-// The values of a plan that say what a claim counts for.
-pub data Terms { split_point: Money, loss_limit: Money? = none }
+// All that the formula needs to know of a claim.
+pub data Loss { reported_value: Money, medical_only: Bool = false }
 
-// What a claim counts for in the formula: its value up to the loss limit, split at the split point.
-pub fn counted_losses(reported_value: Money, terms: Terms) -> Losses {
+// The values of a plan that say what a claim counts for.
+pub data Terms { split_point: Money, loss_limit: Money? = none, medical_only_share: Ratio? = none }
+
+// What a claim counts for in the formula. The limit comes first, then the split, and then the
+// share.
+pub fn counted_losses(loss: Loss, terms: Terms) -> Losses {
   claim never panics
   claim result.primary.units + result.excess.units == result.total.units
-  claim result.total.units <= reported_value.units * units_per_cent
+  claim result.total.units <= loss.reported_value.units * units_per_cent
 
-  limited = min(reported_value, terms.loss_limit else reported_value)
+  limited = min(loss.reported_value, terms.loss_limit else loss.reported_value)
   parts = split(limited, terms.split_point)
-  Losses { total: exactly(limited), primary: exactly(parts.primary), excess: exactly(parts.excess) }
+  share: Ratio = if loss.medical_only { terms.medical_only_share else 1 } else { 1 }
+  Losses {
+    total: share_of(limited, share),
+    primary: share_of(parts.primary, share),
+    excess: share_of(parts.excess, share),
+  }
 }
 
 // One class code's payroll for one year, and the rates that apply to it.

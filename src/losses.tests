@@ -4,8 +4,8 @@ expect split(15_000, 15_000) == Split { primary: 15_000, excess: 0 }
 expect split(15_000.01, 15_000) == Split { primary: 15_000, excess: 0.01 }
 expect split(40, 0) == Split { primary: 0, excess: 40 }
 
-fn counted(reported_value: Money, terms: Terms) -> Text {
-  losses = counted_losses(reported_value, terms)
+fn counted(reported_value: Money, terms: Terms, medical_only: Bool = false) -> Text {
+  losses = counted_losses(Loss { reported_value, medical_only }, terms)
   "{losses.primary.text()} + {losses.excess.text()}"
 }
 
@@ -15,6 +15,13 @@ expect counted(2_000_000, Terms { split_point: 15_000 }) == "15000.00 + 1985000.
 expect counted(199_999.99, limited) == "15000.00 + 184999.99"
 expect counted(200_000.01, limited) == "15000.00 + 185000.00"
 expect counted(40, Terms { split_point: 0, loss_limit: 0 }) == "0.00 + 0.00"
+
+const discounted = Terms { ..limited, medical_only_share: 0.0001 }
+
+expect counted(65_000, limited, medical_only: true) == "15000.00 + 50000.00"
+expect counted(65_000, discounted) == "15000.00 + 50000.00"
+expect counted(1_000_000, discounted, medical_only: true) == "1.50 + 18.50"
+expect counted(0.01, discounted, medical_only: true) == "0.000001 + 0.00"
 
 fn shown(payroll: Money, expected_loss_rate: LossRate, discount_ratio: Ratio) -> Text {
   losses = expected_losses(Exposure { payroll, expected_loss_rate, discount_ratio })

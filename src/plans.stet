@@ -3,7 +3,7 @@ import error
 import json { Json }
 import server/http { Created, Reply, Request, Response, SignedIn }
 import server/verbs { Verbs }
-import ./figures { Money }
+import ./figures { Money, Ratio }
 import ./paging { Page, Wanted }
 import ./plan { Bands }
 import ./state { database, Name, Plan }
@@ -19,18 +19,33 @@ pub fn add_routes(edit router: http.Router<Text>) {
   })
 }
 
-data PlanFields is Json { name: Name, split_point: Money, loss_limit: Money?, bands: Bands }
-data PlanReply { id: Text, name: Text, split_point: Money, loss_limit: Money?, bands: Bands }
+data PlanFields is Json {
+  name: Name,
+  split_point: Money,
+  loss_limit: Money?,
+  medical_only_share: Ratio?,
+  bands: Bands,
+}
+
+data PlanReply {
+  id: Text,
+  name: Text,
+  split_point: Money,
+  loss_limit: Money?,
+  medical_only_share: Ratio?,
+  bands: Bands,
+}
+
 PlanReply is Json { writes_null = true }
 
 fn reply(id: Str, plan: Plan) -> PlanReply {
-  Plan { name, split_point, loss_limit, bands, .. } = plan
-  PlanReply { id, name, split_point, loss_limit, bands }
+  Plan { name, split_point, loss_limit, medical_only_share, bands, .. } = plan
+  PlanReply { id, name, split_point, loss_limit, medical_only_share, bands }
 }
 
 fn plan_of(fields: PlanFields, revision: Int) -> Plan {
-  PlanFields { name, split_point, loss_limit, bands } = fields
-  plan = Plan { name, split_point, loss_limit, bands, revision }
+  PlanFields { name, split_point, loss_limit, medical_only_share, bands } = fields
+  plan = Plan { name, split_point, loss_limit, medical_only_share, bands, revision }
   if plan.has_limit_below_split() {
     fail error.with_field(error.bad_request("can't be below the split point"), "loss_limit")
   }
@@ -69,6 +84,7 @@ fn change(
       name: current.name,
       split_point: current.split_point,
       loss_limit: current.loss_limit,
+      medical_only_share: current.medical_only_share,
       bands: current.bands,
     })
 

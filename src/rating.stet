@@ -6,7 +6,9 @@
 //
 // W is the weighting value for the employer's size, and B is the ballast value.
 import ./figures { exactly, Figure, Money, units_per_cent, whole }
-import ./losses { counted_losses, expected_losses, Exposure, Losses, max_line_units, split, Terms }
+import ./losses {
+  counted_losses, expected_losses, Exposure, Loss, Losses, max_line_units, split, Terms,
+}
 import ./plan { Band, band_for, Bands }
 
 // The most that one employer may have. At these sizes no figure can overflow.
@@ -25,7 +27,7 @@ pub data Rating {
   mod: Figure<2>?,  // none if no losses are expected, as there's nothing to compare with
 }
 
-pub fn rate(exposures: [Exposure], claims: [Money], terms: Terms, bands: Bands) -> Rating {
+pub fn rate(exposures: [Exposure], claims: [Loss], terms: Terms, bands: Bands) -> Rating {
   require exposures.size <= max_payroll_rows and claims.size <= max_claims
   claim never panics
 
@@ -33,14 +35,14 @@ pub fn rate(exposures: [Exposure], claims: [Money], terms: Terms, bands: Bands) 
   claim result.expected.total.units == exposures.sum(row => expected_losses(row).total.units)
   claim result.expected.primary.units == exposures.sum(row => expected_losses(row).primary.units)
   claim result.expected.primary.units + result.expected.excess.units == result.expected.total.units
-  claim result.actual.total.units == claims.sum(value => value.units) * units_per_cent
+  claim result.actual.total.units == claims.sum(loss => loss.reported_value.units) * units_per_cent
   claim result.actual.primary.units
-    == claims.sum(value => split(value, terms.split_point).primary.units) * units_per_cent
+    == claims.sum(loss => split(loss.reported_value, terms.split_point).primary.units)
+      * units_per_cent
   claim result.actual.primary.units + result.actual.excess.units == result.actual.total.units
   claim result.counted.primary.units
-    == claims.sum(value => counted_losses(value, terms).primary.units)
-  claim result.counted.excess.units
-    == claims.sum(value => counted_losses(value, terms).excess.units)
+    == claims.sum(loss => counted_losses(loss, terms).primary.units)
+  claim result.counted.excess.units == claims.sum(loss => counted_losses(loss, terms).excess.units)
 
   claim result.band == band_for(bands, result.expected.total)
   claim follows_formula(result)
@@ -89,26 +91,26 @@ fn total_expected(exposures: [Exposure]) -> Losses {
   losses_of(total, primary)
 }
 
-fn total_actual(claims: [Money], split_point: Money) -> Losses {
+fn total_actual(claims: [Loss], split_point: Money) -> Losses {
   require claims.size <= max_claims
   claim never panics
   claim result.total.units <= max_claims * max_line_units
 
-  total = claims.sum(value => i128(value.units))
-  primary = claims.sum(value => i128(split(value, split_point).primary.units))
+  total = claims.sum(loss => i128(loss.reported_value.units))
+  primary = claims.sum(loss => i128(split(loss.reported_value, split_point).primary.units))
   losses_of(total * units_per_cent, primary * units_per_cent)
 }
 
-fn total_counted(claims: [Money], terms: Terms) -> Losses {
+fn total_counted(claims: [Loss], terms: Terms) -> Losses {
   require claims.size <= max_claims
   claim never panics
   claim result.total.units <= max_claims * max_line_units
 
   var primary: i128 = 0, excess: i128 = 0
-  for done, value in claims {
+  for done, loss in claims {
     invariant 0 <= primary and 0 <= excess and primary + excess <= done * max_line_units
 
-    line = counted_losses(value, terms)
+    line = counted_losses(loss, terms)
     primary += line.primary.units
     excess += line.excess.units
   }
@@ -149,17 +151,18 @@ spec fn rounds_to(above: Int, below: Int, hundredths: Int) -> Bool {
   (2 * hundredths - 1) * below <= 200 * above < (2 * hundredths + 1) * below
 }
 
-// A higher claim never lowers the mod.
+// A higher claim never lowers the mod, unless it's also marked medical-only.
 pub proof fn worse_claim_is_never_rewarded(
   exposures: [Exposure],
-  claims: [Money],
-  revised: [Money],
+  claims: [Loss],
+  revised: [Loss],
   at: Size,
   terms: Terms,
   bands: Bands,
 ) {
   require exposures.size <= max_payroll_rows and at < claims.size <= max_claims
-  require revised.size == claims.size and revised[at] >= claims[at]
+  require revised.size == claims.size and revised[at].reported_value >= claims[at].reported_value
+  require claims[at].medical_only or not revised[at].medical_only
   require revised == claims.with_item_at(at, revised[at])
 
   claim (rate(exposures, revised, terms, bands).mod?.units else 0)

@@ -11,6 +11,8 @@ fn two_bands() -> Bands {
   ]
 }
 
+fn claims_of(values: [Money]) -> List<Loss> { values.map(value => Loss { reported_value: value }) }
+
 fn split_at(split_point: Money) -> Terms { Terms { split_point } }
 
 // A payroll row whose expected losses are a hundredth of its payroll, 40% of them primary.
@@ -21,7 +23,7 @@ fn row(payroll: Money) -> Exposure {
 test "a worksheet that was worked by hand" {
   rating = rate(
     [row(2_500_000), row(5_000_000)],
-    [4_000, 15_000, 65_000.50],
+    claims_of([4_000, 15_000, 65_000.50]),
     split_at(15_000),
     two_bands(),
   )
@@ -37,13 +39,16 @@ test "a worksheet that was worked by hand" {
 }
 
 test "a half is rounded up, and a cent less is rounded down" {
-  expect rate([row(7_500_000)], [34_999.99], split_at(50_000), two_bands()).mod?.text() == "1.00"
-  expect rate([row(7_500_000)], [35_000], split_at(50_000), two_bands()).mod?.text() == "1.01"
+  expect rate([row(7_500_000)], claims_of([34_999.99]), split_at(50_000), two_bands()).mod?.text()
+    == "1.00"
+  expect rate([row(7_500_000)], claims_of([35_000]), split_at(50_000), two_bands()).mod?.text()
+    == "1.01"
 }
 
 // Rounding the expected losses to the cent would make this exactly 1.005.
 test "a fraction of a cent can decide the mod" {
-  expect rate([row(100_000.01)], [1_005], split_at(15_000), one_band(1, 0)).mod?.text() == "1.00"
+  expect rate([row(100_000.01)], claims_of([1_005]), split_at(15_000), one_band(1, 0)).mod?.text()
+    == "1.00"
 }
 
 test "a band starts exactly at its expected losses" {
@@ -52,7 +57,7 @@ test "a band starts exactly at its expected losses" {
 }
 
 test "there's no mod without expected losses" {
-  expect rate([], [500], split_at(15_000), two_bands()).mod is none
+  expect rate([], claims_of([500]), split_at(15_000), two_bands()).mod is none
   expect rate([row(0)], [], split_at(15_000), one_band(0, 0)).mod is none
 }
 
@@ -64,7 +69,7 @@ test "the largest figures stay exact" {
     discount_ratio: 0,
   })
 
-  claims = List.filled(max_claims, most)
+  claims = List.filled(max_claims, Loss { reported_value: most })
   rating = rate(rows, claims, split_at(0.01), one_band(0.9999, most))
   expect rating.expected.total.text() == "49999999999999500.00"
   expect rating.actual.excess.text() == "49999999999999000.00"
@@ -73,4 +78,13 @@ test "the largest figures stay exact" {
   tiny = Exposure { payroll: 0.01, expected_loss_rate: 0.0001, discount_ratio: 1 }
   expect rate([tiny], claims, split_at(most), one_band(0, 0)).mod?.text()
     == "4999999999999950000000000.00"
+}
+
+test "the largest medical-only claims stay exact" {
+  claims = List.filled(max_claims, Loss { reported_value: 999_999_999_999.99, medical_only: true })
+  terms = Terms { split_point: 15_000, medical_only_share: 0.9999 }
+  rating = rate([row(7_500_000)], claims, terms, one_band(0.9999, 25_000))
+  expect rating.counted.primary.text() == "749925000.00"
+  expect rating.counted.excess.text() == "49994999250074500.05"
+  expect rating.weighted_actual_excess.text() == "49989999750149492.599995"
 }

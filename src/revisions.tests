@@ -233,7 +233,7 @@ test "a revision, a rater's correction and a new split point all count when they
       .json_at("claims.0")
       .ends_with(
         `"year":2025,"carrier":"Mutual","number":"WC-1","reported_value":"9000.00",`
-          + `"primary":"5000.00","excess":"4000.00","valued_on":null,`
+          + `"primary":"5000.00","excess":"4000.00","valued_on":null,"medical_only":false,`
           + `"counted_primary":"5000.00","counted_excess":"4000.00"}`
       )
   })

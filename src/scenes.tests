@@ -22,7 +22,8 @@ pub const sample_plan = `{"name":"2027","split_point":15000,"bands":[`
   + `{"expected_losses_from":50000,"weighting":0.10,"ballast":25000}]}`
 
 // The same, with every optional setting.
-pub const limited_plan = sample_plan.replace(`"bands"`, `"loss_limit":200000,"bands"`)
+pub const limited_plan =
+  sample_plan.replace(`"bands"`, `"loss_limit":200000,"medical_only_share":0.3,"bands"`)
 
 // Adds an employer whose experience period is 2023 to 2025, and returns its path.
 pub fn add_employer(rater: TestClient, name: Str, plan_id: Str) -> Text {
@@ -48,6 +49,11 @@ pub fn claim_of(carrier_id: Str, number: Str, dollars: Int, year: Int = 2024) ->
     .put("year", year)
     .put("reported_value", dollars)
     .finish()
+}
+
+// Adds `medical_only`, with this JSON, to a claim or a revision.
+pub fn marked(body: Str, medical_only: Str) -> Text {
+  body.replace("}", ",\"medical_only\":{medical_only}}")
 }
 
 // An office with one plan, one carrier and one employer, who has no payroll or claims yet.

@@ -3,9 +3,9 @@ import json { Json }
 import time { Date }
 import server/saved_state { Tx }
 import server/store
-import ./figures { Money }
+import ./figures { Money, Ratio }
 import ./freshness
-import ./losses { Exposure, Terms }
+import ./losses { Exposure, Loss, Terms }
 import ./plan { Bands }
 import ./rating { max_claims, max_payroll_rows }
 import ./valuation
@@ -20,9 +20,13 @@ pub data Plan {
   bands: Bands,
   revision: Int = 1,
   loss_limit: Money? = none,
+  medical_only_share: Ratio? = none,
 }
 
-pub fn Plan.terms(self) -> Terms { Terms { split_point: @split_point, loss_limit: @loss_limit } }
+pub fn Plan.terms(self) -> Terms {
+  Plan { split_point, loss_limit, medical_only_share, .. } = self
+  Terms { split_point, loss_limit, medical_only_share }
+}
 
 pub fn Plan.has_limit_below_split(self) -> Bool {
   @loss_limit is some(limit) and limit < @split_point
@@ -56,6 +60,11 @@ pub data Claim {
   year: Year,
   reported_value: Money,
   valued_on: Date? = none,
+  medical_only: Bool = false,
+}
+
+pub fn Claim.loss(self) -> Loss {
+  Loss { reported_value: @reported_value, medical_only: @medical_only }
 }
 
 pub data ClaimIndexes { number: store.Index<(Text, Text)> }

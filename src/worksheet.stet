@@ -6,8 +6,8 @@ import json { Json }
 import time { Date }
 import ./audit
 import ./experience
-import ./figures { Figure, Money, money_text, rate_text, value_of }
-import ./losses { counted_losses, expected_losses, Exposure, split, Terms }
+import ./figures { Figure, money_text, rate_text, value_of }
+import ./losses { counted_losses, expected_losses, Exposure, Loss, split, Terms }
 import ./rating
 import ./state { Claim, State, Version }
 
@@ -31,6 +31,7 @@ pub data ClaimLine {
   primary: Text,
   excess: Text,
   valued_on: Date?,
+  medical_only: Bool,
   counted_primary: Text,
   counted_excess: Text,
 }
@@ -63,6 +64,7 @@ pub data Worksheet {
   last_year: Int,
   split_point: Text,
   loss_limit: Text?,
+  medical_only_share: Text?,
   payroll: List<PayrollLine>,
   claims: List<ClaimLine>,
   payroll_rows_outside_period: Int,
@@ -101,10 +103,10 @@ pub fn compute(state: State, employer_id: Str, now: Moment) -> Worksheet {
   terms = plan.terms()
   claim_rows = experience.claims_of(state, employer_id, employer.first_year)
   claims = claim_rows.map(((key, row)) => claim_line(state, key.1, row, terms))
-  values = claim_rows.map(((_, row)) => row.reported_value)
-  proof claim_columns_add_up(claims, values, terms)
+  reported = claim_rows.map(((_, row)) => row.loss())
+  proof claim_columns_add_up(claims, reported, terms)
 
-  rated = rating.rate(exposures, values, terms, plan.bands)
+  rated = rating.rate(exposures, reported, terms, plan.bands)
   Worksheet {
     version: Version { employer: employer.revision, plan: plan.revision },
     computed_at: now,
@@ -114,6 +116,7 @@ pub fn compute(state: State, employer_id: Str, now: Moment) -> Worksheet {
     last_year: experience.last_year(employer.first_year),
     split_point: money_text(plan.split_point),
     loss_limit: plan.loss_limit.map(limit => money_text(limit)),
+    medical_only_share: plan.medical_only_share.map(share => rate_text(share)),
     payroll_rows_outside_period: state.payroll.count_under(employer_id) - payroll.size,
     claims_outside_period: state.claims.count_under(employer_id) - claims.size,
     years_without_payroll: experience.years_without_payroll(payroll_rows, employer.first_year),
@@ -144,11 +147,11 @@ fn payroll_line(year: Int, class_code: Str, exposure: Exposure) -> PayrollLine {
 
 fn claim_line(state: State, id: Str, row: Claim, terms: Terms) -> ClaimLine {
   claim result.id == id and audit.shows_claim(result, row, state)
-  claim has_parts_of(result, row.reported_value, terms)
+  claim has_parts_of(result, row.loss(), terms)
 
   carrier = state.carriers.get(row.carrier_id) else panic("a claim's carrier exists")
   parts = split(row.reported_value, terms.split_point)
-  counted = counted_losses(row.reported_value, terms)
+  counted = counted_losses(row.loss(), terms)
   ClaimLine {
     id,
     year: row.year,
@@ -158,6 +161,7 @@ fn claim_line(state: State, id: Str, row: Claim, terms: Terms) -> ClaimLine {
     primary: money_text(parts.primary),
     excess: money_text(parts.excess),
     valued_on: row.valued_on,
+    medical_only: row.medical_only,
     counted_primary: counted.primary.text(),
     counted_excess: counted.excess.text(),
   }

@@ -16,7 +16,7 @@ test "a worksheet shows each line's figures, the totals and the mod" {
         + `"expected_primary":"10000.00","expected_excess":"15000.00"}`
     expect sheet.json_at("claims.2").ends_with(
       `"year":2025,"carrier":"Mutual","number":"WC-3","reported_value":"65000.00",`
-        + `"primary":"15000.00","excess":"50000.00","valued_on":null,`
+        + `"primary":"15000.00","excess":"50000.00","valued_on":null,"medical_only":false,`
         + `"counted_primary":"15000.00","counted_excess":"50000.00"}`
     )
     expect sheet.json_at("totals")

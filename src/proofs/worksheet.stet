@@ -26,28 +26,29 @@ spec fn has_expected_losses_of(line: PayrollLine, exposure: Exposure) -> Bool {
 
 const cent = 100_000_000_000_000  // value_of("0.01")
 
-proof fn claim_columns_add_up(lines: [ClaimLine], values: [Money], terms: Terms) {
-  require lines.size == values.size
-  require every i in 0..lines.size { has_parts_of(lines[i], values[i], terms) }
-  claim lines.sum(line => value_of(line.reported_value)) == values.sum(value => value.units) * cent
+proof fn claim_columns_add_up(lines: [ClaimLine], reported: [Loss], terms: Terms) {
+  require lines.size == reported.size
+  require every i in 0..lines.size { has_parts_of(lines[i], reported[i], terms) }
+  claim lines.sum(line => value_of(line.reported_value))
+    == reported.sum(loss => loss.reported_value.units) * cent
   claim lines.sum(line => value_of(line.primary))
-    == values.sum(value => split(value, terms.split_point).primary.units) * cent
+    == reported.sum(loss => split(loss.reported_value, terms.split_point).primary.units) * cent
   claim lines.sum(line => value_of(line.excess))
     == lines.sum(line => value_of(line.reported_value)) - lines.sum(line => value_of(line.primary))
   claim lines.sum(line => value_of(line.counted_primary))
-    == values.sum(value => counted_losses(value, terms).primary.units) * 10_000
+    == reported.sum(loss => counted_losses(loss, terms).primary.units) * 10_000
   claim lines.sum(line => value_of(line.counted_excess))
-    == values.sum(value => counted_losses(value, terms).excess.units) * 10_000
+    == reported.sum(loss => counted_losses(loss, terms).excess.units) * 10_000
 
   if lines.size > 0 {
-    claim_columns_add_up(lines[..lines.size - 1], values[..lines.size - 1], terms)
+    claim_columns_add_up(lines[..lines.size - 1], reported[..lines.size - 1], terms)
   }
 }
 
-spec fn has_parts_of(line: ClaimLine, value: Money, terms: Terms) -> Bool {
-  value_of(line.reported_value) == value.units * cent
-    and value_of(line.primary) == split(value, terms.split_point).primary.units * cent
+spec fn has_parts_of(line: ClaimLine, loss: Loss, terms: Terms) -> Bool {
+  value_of(line.reported_value) == loss.reported_value.units * cent
+    and value_of(line.primary) == split(loss.reported_value, terms.split_point).primary.units * cent
     and value_of(line.excess) == value_of(line.reported_value) - value_of(line.primary)
-    and value_of(line.counted_primary) == counted_losses(value, terms).primary.units * 10_000
-    and value_of(line.counted_excess) == counted_losses(value, terms).excess.units * 10_000
+    and value_of(line.counted_primary) == counted_losses(loss, terms).primary.units * 10_000
+    and value_of(line.counted_excess) == counted_losses(loss, terms).excess.units * 10_000
 }
