@@ -179,6 +179,7 @@ test "a bad share or mark gets 400 naming its field, and changes nothing" {
     office = open_office()
     Office { admin, carrier_id, acme, .. } = office
     path = office.enter_one_claim()
+    script = office.script()
     before = office.worksheet().body
     for bad in ["1.0001", "0.12345", "-0.0001", "true", `""`] {
       expect is_refused_for(
@@ -195,6 +196,7 @@ test "a bad share or mark gets 400 naming its field, and changes nothing" {
       for reply in [
         admin.post("{acme}/claims", marked(claim_of(carrier_id, "WC-2", 1), bad)),
         admin.patch(path, marked(`{"year":2025}`, bad)),
+        script.post("/revisions", marked(`{"number":"WC-1","reported_value":1}`, bad)),
       ] {
         expect (bad, is_refused_for(reply, "medical_only")) == (bad, true)
       }

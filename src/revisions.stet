@@ -16,7 +16,12 @@ pub fn add_routes(edit router: http.Router<Text>) {
   })
 }
 
-pub data Revision is Json { number: ClaimNumber, reported_value: Money, valued_on: Date? }
+pub data Revision is Json {
+  number: ClaimNumber,
+  reported_value: Money,
+  valued_on: Date?,
+  medical_only: Bool?,
+}
 
 fn report(script: SignedIn<Text>, request: Request, revision: Revision) -> Response {
   database.write(request, script, (state, tx) => {
@@ -29,7 +34,7 @@ fn report(script: SignedIn<Text>, request: Request, revision: Revision) -> Respo
 // `reply_hides_the_rest` cover.
 fn revise(edit state: State, carrier_id: Str, revision: Revision, now: Moment) -> Response {
   // No claim is added or removed. Only this carrier's claim with this number changes, and only in
-  // its value and its date.
+  // its value, its date and its medical-only mark.
   claim every key: (Text, Text) {
     match (old state).claims.row(key) {
       none => state.claims.row(key) is none
@@ -39,7 +44,7 @@ fn revise(edit state: State, carrier_id: Str, revision: Revision, now: Moment) -
   }
 
   // It's accepted whenever there's such a claim and the date is good, and that claim then has the
-  // new value and any new date.
+  // new value, and any new date or mark.
   claim every key: (Text, Text) {
     if (old state).claims.row(key) is some(was)
         and is_named(was, carrier_id, revision)
@@ -102,6 +107,7 @@ fn revise(edit state: State, carrier_id: Str, revision: Revision, now: Moment) -
     ..row,
     reported_value: revision.reported_value,
     valued_on: revision.valued_on else row.valued_on,
+    medical_only: revision.medical_only else row.medical_only,
   })
 
   http.json_of(200, revision)
@@ -118,10 +124,12 @@ spec fn has_good_date(revision: Revision, row: Claim, now: Moment) -> Bool {
 }
 
 spec fn revised(row: Claim, revision: Revision) -> Claim {
-  match revision.valued_on {
+  dated = match revision.valued_on {
     none => Claim { ..row, reported_value: revision.reported_value }
     some(date) => Claim { ..row, reported_value: revision.reported_value, valued_on: date }
   }
+
+  if revision.medical_only is some(medical_only) { Claim { ..dated, medical_only } } else { dated }
 }
 
 // If a carrier has the same claims in two States, it gets the same reply or refusal from each,

@@ -2,7 +2,7 @@ import tasks
 import server/scenarios { TestClient, anonymous, kill, start }
 import server/two_worlds
 import ./scenes {
-  add_carrier, add_key, claim_of, Office, open_office, revise_on, script_with, with_server,
+  add_carrier, add_key, claim_of, marked, Office, open_office, revise_on, script_with, with_server,
 }
 
 with scenarios
@@ -104,6 +104,55 @@ test "when dated revisions overlap, the latest date wins" {
     expect statuses[2] == 200 and statuses.all(status => status is 200 | 409)
     expect office.worksheet().text_at("claims.0.reported_value") == "102.00"
     expect office.worksheet().text_at("claims.0.valued_on") == "2026-12-01"
+  })
+}
+
+test "a carrier marks its own claim medical-only, and only an accepted revision changes the mark" {
+  with_server(() => {
+    office = open_office()
+    _ = office.enter_one_claim()
+    expect office.change_plan(`{"medical_only_share":0.3}`).status() == 200
+    script = office.script()
+    other = script_with(add_key(office.admin, add_carrier(office.admin, "Other")))
+    october = `{"number":"WC-1","reported_value":65000,"valued_on":"2026-10-31"}`
+    undated = `{"number":"WC-1","reported_value":115000}`
+    november = `{"number":"WC-1","reported_value":115000,"valued_on":"2026-11-30"}`
+    live = office.admin.stream("{office.acme}/worksheet/changes")
+    expect live.read_for(2s).size == 1
+    for (sender, body, status, events, mark, mod) in [
+      (script, marked(october, "true"), 200, 1, "true", "0.72"),
+      (script, marked(undated, "null"), 200, 1, "true", "0.73"),
+      (script, undated, 200, 0, "true", "0.73"),
+      (script, marked(november, "false"), 200, 1, "false", "0.91"),
+      (script, marked(october, "true"), 409, 0, "false", "0.91"),
+      (other, marked(undated, "true"), 404, 0, "false", "0.91"),
+      (script, marked(november, "true"), 200, 1, "true", "0.73"),
+    ] {
+      reply = sender.post("/revisions", body)
+      expect Int(reply.status()) == status
+      if status == 409 { expect reply.text_at("error") == "outdated" }
+      expect live.read_for(2s).size == events
+      sheet = office.worksheet()
+      expect sheet.json_at("claims.0.medical_only") == mark and sheet.text_at("mod") == mod
+    }
+
+    live.close()
+  })
+}
+
+test "a revision that leaves the mark out doesn't undo a rater's, when they overlap" {
+  with_server(() => {
+    office = open_office()
+    path = office.add_claim("WC-1", 4_000)
+    script = office.script()
+    statuses = simulate(only: [], () => tasks.map_index(2, task => match task {
+      0 => scenes.revise(script, "WC-1", 9_000).status()
+      else => office.admin.patch(path, `{"medical_only":true}`).status()
+    }))
+
+    expect statuses == [200, 200]
+    expect office.worksheet().text_at("claims.0.reported_value") == "9000.00"
+    expect office.worksheet().json_at("claims.0.medical_only") == "true"
   })
 }
 
