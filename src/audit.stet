@@ -197,13 +197,16 @@ pub spec fn claims_add_up(lines: [ClaimLine], totals: Totals) -> Bool {
     and value_of(totals.counted_excess) == lines.sum(line => value_of(line.counted_excess))
 }
 
-// The weighting and ballast are from the highest band of the employer's plan that it reaches.
-pub spec fn has_band_of(totals: Totals, state: State, employer_id: Str) -> Bool {
+// The weighting, ballast and maximum are from the highest band of the employer's plan that it
+// reaches.
+pub spec fn has_band_of(sheet: Worksheet, state: State, employer_id: Str) -> Bool {
+  totals = sheet.totals
   employer = state.employers.row(employer_id) else return false
   plan = state.plans.row(employer.plan_id) else return false
   any band in plan.bands {
     shows(totals.weighting, band.weighting.units, 4)
       and shows(totals.ballast, band.ballast.units, 2)
+      and shows_setting(sheet.max_mod, band.max_mod?.units, 2)
       and reaches(totals, band)
       and every other in plan.bands {
         if reaches(totals, other) { other.expected_losses_from <= band.expected_losses_from }
@@ -231,8 +234,8 @@ pub spec fn follows_formula(totals: Totals) -> Bool {
     and value_of(totals.adjusted_expected) == value_of(totals.expected_losses) + ballast
 }
 
-// The mod has two places. The exact quotient is at most half a hundredth under it, and less than
-// that over it. It's missing only if no losses are expected.
+// The formula's result has two places. The exact quotient is at most half a hundredth under it, and
+// less than that over it. It's missing only if no losses are expected.
 pub spec fn is_mod_for(mod: Text?, totals: Totals) -> Bool {
   text = mod else return value_of(totals.expected_losses) == 0
   (above, below) = (value_of(totals.adjusted_actual), value_of(totals.adjusted_expected))
@@ -241,4 +244,15 @@ pub spec fn is_mod_for(mod: Text?, totals: Totals) -> Bool {
     and is_number(text)
     and places_in(text) == 2
     and (value_of(text) - half) * below <= above * one < (value_of(text) + half) * below
+}
+
+// The mod has two places, and is the lower of the formula's result and any maximum. It's missing
+// just when that result is.
+pub spec fn is_held_to_maximum(sheet: Worksheet) -> Bool {
+  before = sheet.mod_before_maximum else return sheet.mod is none
+  mod = sheet.mod else return false
+  is_number(mod) and places_in(mod) == 2 and match sheet.max_mod {
+    none => value_of(mod) == value_of(before)
+    some(most) => value_of(mod) == min(value_of(before), value_of(most))
+  }
 }

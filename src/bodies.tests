@@ -13,10 +13,12 @@ const amount = `"999999999999.99"`
 fn largest_plan() -> Text {
   bands = List.filled_by(500, at => {
     from = if at == 0 { 0 } else { 999_999_999_000 + at }
-    "\{\"expected_losses_from\":\"{from}.00\",\"weighting\":\"0.9999\",\"ballast\":{amount}}"
+    "\{\"expected_losses_from\":\"{from}.00\",\"weighting\":\"0.9999\",\"ballast\":{amount},"
+      + `"max_mod":"999.99"}`
   })
 
-  "\{\"name\":{name},\"split_point\":{amount},\"bands\":[{bands.join(",")}]}"
+  settings = "\"loss_limit\":{amount},\"medical_only_share\":\"0.9999\""
+  "\{\"name\":{name},\"split_point\":{amount},{settings},\"bands\":[{bands.join(",")}]}"
 }
 
 test "each route takes its largest figures, however the JSON is indented" {
@@ -28,6 +30,7 @@ test "each route takes its largest figures, however the JSON is indented" {
     payroll =
       "\{\"payroll\":{amount},\"expected_loss_rate\":\"1000.0000\",\"discount_ratio\":\"1.0000\"}"
     revision = "\"number\":{number},\"reported_value\":{amount},\"valued_on\":\"2026-11-30\""
+      + `,"medical_only":false`
     row = "\{\"carrier_id\":\"{carrier_id}\",\"year\":2023,{revision}}"
     for (caller, method, path, body, status) in [
       (admin, "POST", "/plans", largest_plan(), 201),

@@ -13,6 +13,10 @@ pub const whole = 10_000  // the units in a Ratio of 1
 // Expected losses for each $100 of payroll.
 pub type LossRate = Rate where 0 <= it <= 1_000
 
+// The highest mod that a band gives.
+pub type Hundredths = Decimal(2)
+pub type MaxMod = Hundredths where 1 <= it <= 999.99
+
 // A computed number, which is `units` / 10^`places`. Multiplying by a rate adds places, so that
 // nothing has to be rounded, and a Decimal's 64 bits wouldn't hold them all.
 pub data Figure<places> { units: Units }

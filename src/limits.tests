@@ -2,7 +2,8 @@
 import tasks
 import server/scenarios { Reply, kill, start }
 import ./scenes {
-  claim_of, limited_plan, marked, Office, open_office, revise, sample_plan, with_server,
+  claim_of, limited_plan, marked, Office, open_office, plan_with_maximums, revise, sample_plan,
+  with_server,
 }
 
 with scenarios
@@ -23,8 +24,10 @@ test "a loss limit caps what a claim counts for, and leaves its reported value" 
     script = office.script()
     expect revise(script, "WC-1", 2_000_000).status() == 200
     unlimited = office.worksheet()
-    expect unlimited.text_at("mod") == "2.79"
-    expect unlimited.json_at("loss_limit") == "null"
+    expect unlimited.text_at("mod") == "2.79" and unlimited.text_at("mod_before_maximum") == "2.79"
+    for setting in ["loss_limit", "medical_only_share", "max_mod"] {
+      expect unlimited.json_at(setting) == "null"
+    }
 
     live = office.admin.stream("{office.acme}/worksheet/changes")
     expect live.read_for(2s).size == 1
@@ -203,5 +206,73 @@ test "a bad share or mark gets 400 naming its field, and changes nothing" {
     }
 
     expect office.worksheet().body == before
+  })
+}
+
+// The mod before the maximum, the maximum and the mod, as JSON.
+fn mods(office: Office) -> Text {
+  sheet = office.worksheet()
+  ["mod_before_maximum", "max_mod", "mod"].map(field => sheet.json_at(field)).join(" ")
+}
+
+test "a mod is held to the maximum of the employer's band" {
+  with_server(() => {
+    office = open_office()
+    Office { admin, acme, .. } = office
+    _ = office.enter_one_claim()
+    live = admin.stream("{acme}/worksheet/changes")
+    expect live.read_for(2s).size == 1
+    for events in [1, 0] {
+      expect office.change_plan(plan_with_maximums("1.10", "1.25")).json_at("bands.0.max_mod")
+        == "1.10"
+      expect live.read_for(2s).size == events
+    }
+
+    live.close()
+    expect mods(office) == `"0.86" "1.25" "0.86"`
+    expect revise(office.script(), "WC-1", 2_000_000).status() == 200
+    expect mods(office) == `"2.79" "1.25" "1.25"`
+    for (year, expected) in [
+      (2023, `"3.54" "1.25" "1.25"`),
+      (2024, `"3.30" "1.10" "1.10"`),
+      (2025, `null "1.10" null`),
+    ] {
+      expect admin.delete("{acme}/payroll/{year}/8810").status() == 204
+      expect mods(office) == expected
+    }
+  })
+}
+
+test "a maximum is kept until its band is replaced" {
+  with_server(() => {
+    office = open_office()
+    _ = office.enter_one_claim()
+    expect revise(office.script(), "WC-1", 2_000_000).status() == 200
+    for (change, expected) in [
+      (plan_with_maximums("null", "1"), `"2.79" "1.00" "1.00"`),
+      (`{"name":"Renamed"}`, `"2.79" "1.00" "1.00"`),
+      (plan_with_maximums("1", "2.78"), `"2.79" "2.78" "2.78"`),
+      (plan_with_maximums("1", "999.99"), `"2.79" "999.99" "2.79"`),
+      (plan_with_maximums("1", "null"), `"2.79" null "2.79"`),
+      (plan_with_maximums("1", "2.79"), `"2.79" "2.79" "2.79"`),
+      (sample_plan, `"2.79" null "2.79"`),
+    ] {
+      expect office.change_plan(change).status() == 200
+      expect mods(office) == expected
+    }
+
+    expect office.admin.get("/plans/{office.plan_id}").json_at("bands.1.max_mod") == "null"
+  })
+}
+
+test "a maximum outside its range gets 400 naming its field" {
+  with_server(() => {
+    office = open_office()
+    for bad in ["0.99", "1.255", "1000", "0", "true"] {
+      body = plan_with_maximums("1", bad)
+      for reply in [office.admin.post("/plans", body), office.change_plan(body)] {
+        expect (reply.status(), reply.text_at("field")) == (400, "bands[1].max_mod")
+      }
+    }
   })
 }

@@ -1,10 +1,18 @@
 // A rating plan's values: the split point, and the weighting and ballast for each size of employer.
 import json { Json }
-import ./figures { exactly, Figure, Money, Ratio }
+import ./figures { exactly, Figure, MaxMod, Money, Ratio }
 
 // A band runs from its `expected_losses_from` up to the next band's, and the last one has no end.
-pub data Band { expected_losses_from: Money, weighting: Ratio, ballast: Money }
-pub Band is Json
+pub data Band {
+  expected_losses_from: Money,
+  weighting: Ratio,
+  ballast: Money,
+  max_mod: MaxMod? = none,
+}
+
+pub Band is Json { writes_null = true }
+
+pub fn Band.maximum(self) -> Figure<2>? { @max_mod.map(most => Figure<2> { units: most.units }) }
 
 // These leave no gaps, so an employer of any size is in exactly one.
 pub type Bands = List<Band>

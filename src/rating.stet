@@ -4,7 +4,8 @@
 //     --------------------------------------------------------------------
 //                            expected losses + B
 //
-// W is the weighting value for the employer's size, and B is the ballast value.
+// W is the weighting value for the employer's size, and B is the ballast value. The mod is that,
+// rounded, or the maximum for the employer's size if that's lower.
 import ./figures { exactly, Figure, Money, units_per_cent, whole }
 import ./losses {
   counted_losses, expected_losses, Exposure, Loss, Losses, max_line_units, split, Terms,
@@ -22,9 +23,11 @@ pub data Rating {
   band: Band,
   weighted_actual_excess: Figure<16>,
   weighted_expected_excess: Figure<16>,
-  adjusted_actual: Figure<16>,  // above the line
+  adjusted_actual: Figure<16>,    // above the line
   adjusted_expected: Figure<16>,  // below it
-  mod: Figure<2>?,  // none if no losses are expected, as there's nothing to compare with
+  // Both are none if no losses are expected, as there's nothing to compare with.
+  mod_before_maximum: Figure<2>?,
+  mod: Figure<2>?,
 }
 
 pub fn rate(exposures: [Exposure], claims: [Loss], terms: Terms, bands: Bands) -> Rating {
@@ -47,8 +50,13 @@ pub fn rate(exposures: [Exposure], claims: [Loss], terms: Terms, bands: Bands) -
   claim result.band == band_for(bands, result.expected.total)
   claim follows_formula(result)
   claim (result.mod is none) == (result.expected.total.units == 0)
-  claim if result.mod is some(mod) {
+  claim (result.mod_before_maximum is none) == (result.mod is none)
+  claim if result.mod_before_maximum is some(mod) {
     rounds_to(result.adjusted_actual.units, result.adjusted_expected.units, mod.units)
+  }
+
+  claim if result.mod is some(mod) and result.mod_before_maximum is some(before) {
+    mod.units == min(before.units, result.band.max_mod?.units else before.units)
   }
 
   expected = total_expected(exposures)
@@ -60,6 +68,12 @@ pub fn rate(exposures: [Exposure], claims: [Loss], terms: Terms, bands: Bands) -
   weighted_expected = expected.excess.units * (whole - band.weighting.units)
   above = (counted.primary.units + ballast) * whole + weighted_actual + weighted_expected
   below = (expected.total.units + ballast) * whole
+  mod_before_maximum = if expected.total.units == 0 {
+    none
+  } else {
+    some(round_half_up(above, below))
+  }
+
   Rating {
     expected,
     actual,
@@ -69,7 +83,8 @@ pub fn rate(exposures: [Exposure], claims: [Loss], terms: Terms, bands: Bands) -
     weighted_expected_excess: Figure { units: weighted_expected },
     adjusted_actual: Figure { units: above },
     adjusted_expected: Figure { units: below },
-    mod: if expected.total.units == 0 { none } else { round_half_up(above, below) },
+    mod_before_maximum,
+    mod: mod_before_maximum.map(mod => held_to(mod, band.maximum())),
   }
 }
 
@@ -129,6 +144,10 @@ fn losses_of(total: i128, primary: i128) -> Losses {
 // The only place where anything is rounded.
 fn round_half_up(above: i128, below: i128) -> Figure<2> {
   Figure { units: (200 * above + below) / (2 * below) }
+}
+
+fn held_to(mod: Figure<2>, maximum: Figure<2>?) -> Figure<2> {
+  if maximum is some(most) and most.units < mod.units { most } else { mod }
 }
 
 // The formula at the top of this file, with each term at 16 places.

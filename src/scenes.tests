@@ -22,8 +22,16 @@ pub const sample_plan = `{"name":"2027","split_point":15000,"bands":[`
   + `{"expected_losses_from":50000,"weighting":0.10,"ballast":25000}]}`
 
 // The same, with every optional setting.
-pub const limited_plan =
-  sample_plan.replace(`"bands"`, `"loss_limit":200000,"medical_only_share":0.3,"bands"`)
+pub const limited_plan = sample_plan
+  .replace(`"bands"`, `"loss_limit":200000,"medical_only_share":0.3,"bands"`)
+  .replace("25000}", `25000,"max_mod":1.25}`)
+
+// `sample_plan`, with this JSON for each band's maximum.
+pub fn plan_with_maximums(first: Str, second: Str) -> Text {
+  sample_plan
+    .replace("20000}", "20000,\"max_mod\":{first}}")
+    .replace("25000}", "25000,\"max_mod\":{second}}")
+}
 
 // Adds an employer whose experience period is 2023 to 2025, and returns its path.
 pub fn add_employer(rater: TestClient, name: Str, plan_id: Str) -> Text {

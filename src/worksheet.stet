@@ -71,6 +71,8 @@ pub data Worksheet {
   claims_outside_period: Int,
   years_without_payroll: List<Int>,
   totals: Totals,
+  mod_before_maximum: Text?,
+  max_mod: Text?,
   mod: Text?,
 }
 
@@ -88,9 +90,10 @@ pub fn compute(state: State, employer_id: Str, now: Moment) -> Worksheet {
   claim every line in result.claims { audit.counts_for_no_more(line, result.loss_limit) }
   claim audit.payroll_adds_up(result.payroll, result.totals)
   claim audit.claims_add_up(result.claims, result.totals)
-  claim audit.has_band_of(result.totals, state, employer_id)
+  claim audit.has_band_of(result, state, employer_id)
   claim audit.follows_formula(result.totals)
-  claim audit.is_mod_for(result.mod, result.totals)
+  claim audit.is_mod_for(result.mod_before_maximum, result.totals)
+  claim audit.is_held_to_maximum(result)
 
   employer = state.employers.get(employer_id) else panic("the caller has found this employer")
   plan = state.plans.get(employer.plan_id) else panic("an employer's plan exists")
@@ -123,6 +126,8 @@ pub fn compute(state: State, employer_id: Str, now: Moment) -> Worksheet {
     payroll,
     claims,
     totals: totals_of(rated),
+    mod_before_maximum: mod_text(rated.mod_before_maximum),
+    max_mod: mod_text(rated.band.maximum()),
     mod: mod_text(rated.mod),
   }
 }
