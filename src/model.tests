@@ -241,7 +241,7 @@ fn Figures.expect_in(self, sheet: Reply, file: Reply) {
     expect sheet.text_at("payroll.{at}.class_code") == "C{row.code}"
     expect sheet.text_at("payroll.{at}.payroll") == "{row.dollars}.00"
     losses = [10, 4, 6].map(tenths => in_dollars(row.dollars * tenths / 10))
-    csv_lines.push("{row.year},C{row.code},{row.dollars}.00,1.0000,0.4000,{losses.join(",")}")
+    csv_lines.push("{row.year},C{row.code},{row.dollars}.00,1.0000,0.4000,{losses.join(",")},,")
   }
 
   for at, row in claims {
@@ -252,7 +252,8 @@ fn Figures.expect_in(self, sheet: Reply, file: Reply) {
       cents => in_dollars(cents)
     )
     date = date_in(row.month) else ""
-    csv_lines.push("{row.year},WC-{row.number},{parts.join(",")},Carrier {row.carrier},{date},")
+    reported = "{row.year},WC-{row.number},{parts.join(",")},Carrier {row.carrier},{date}"
+    csv_lines.push("{reported},no,{parts[1]},{parts[2]}")
   }
 
   primary = claims.sum(it => min(it.cents, @split_point))

@@ -2,7 +2,7 @@
 import csv
 import ./worksheet { Worksheet }
 
-const columns = 8
+const columns = 10
 
 pub fn of(sheet: Worksheet) -> csv.Writer {
   var out = csv.Writer.for_people(',')
@@ -11,6 +11,8 @@ pub fn of(sheet: Worksheet) -> csv.Writer {
   add_row(edit out, ["Experience period", "{sheet.first_year} to {sheet.last_year}"])
   add_row(edit out, ["Computed at", "{sheet.computed_at}"])
   add_figure(edit out, "Split point", sheet.split_point)
+  add_figure(edit out, "Loss limit", sheet.loss_limit else "none")
+  add_figure(edit out, "Medical-only share", sheet.medical_only_share else "none")
   add_row(edit out, [])
   add_payroll(edit out, sheet)
   add_row(edit out, [])
@@ -59,6 +61,7 @@ fn add_payroll(edit out: csv.Writer, sheet: Worksheet) {
 fn add_claims(edit out: csv.Writer, sheet: Worksheet) {
   add_row(edit out, [
     "Year", "Claim number", "Reported value", "Primary", "Excess", "Carrier", "Valued on",
+    "Medical only", "Counted primary", "Counted excess",
   ])
   for line in sheet.claims {
     valued_on = line.valued_on.map(date => "{date}") else ""
@@ -72,6 +75,9 @@ fn add_claims(edit out: csv.Writer, sheet: Worksheet) {
         line.excess,
         line.carrier,
         valued_on,
+        if line.medical_only { "yes" } else { "no" },
+        line.counted_primary,
+        line.counted_excess,
       ],
       names_at: [1, 5],
     )
@@ -84,6 +90,11 @@ fn add_claims(edit out: csv.Writer, sheet: Worksheet) {
     totals.actual_losses,
     totals.actual_primary,
     totals.actual_excess,
+    "",
+    "",
+    "",
+    totals.counted_primary,
+    totals.counted_excess,
   ])
   add_figure(edit out, "Claims outside the period", "{sheet.claims_outside_period}")
 }
@@ -92,10 +103,12 @@ fn add_mod(edit out: csv.Writer, sheet: Worksheet) {
   totals = sheet.totals
   add_figure(edit out, "Weighting value (W)", totals.weighting)
   add_figure(edit out, "Ballast value", totals.ballast)
-  add_figure(edit out, "W × actual excess", totals.weighted_actual_excess)
+  add_figure(edit out, "W × counted excess", totals.weighted_actual_excess)
   add_figure(edit out, "(1 − W) × expected excess", totals.weighted_expected_excess)
   add_figure(edit out, "Adjusted actual losses", totals.adjusted_actual)
   add_figure(edit out, "Adjusted expected losses", totals.adjusted_expected)
+  add_figure(edit out, "Mod before maximum", sheet.mod_before_maximum else "none")
+  add_figure(edit out, "Maximum mod", sheet.max_mod else "none")
   years = sheet.years_without_payroll.map(year => "{year}")
   add_figure(
     edit out,

@@ -2,7 +2,7 @@ import csv
 import server/scenarios
 import ./losses { Exposure }
 import ./plan { Band, Bands }
-import ./scenes { add_carrier, claim_of, Office, open_office, with_server }
+import ./scenes { add_carrier, claim_of, limited_plan, Office, open_office, with_server }
 import ./state { Carrier, Claim, ClaimNumber, Employer, Plan, State }
 
 with scenarios
@@ -22,33 +22,74 @@ test "the download has every figure, as of the latest revision" {
 
     // Which cells are in quotes is up to the writer, so this compares what a reader gets.
     expect csv.rows(file.body, ',').map(cells => cells.join(",")).join("\n") == """
-      Employer,Acme,,,,,,
-      Plan,2027,,,,,,
-      Experience period,2023 to 2025,,,,,,
-      Computed at,{office.worksheet().text_at("computed_at")},,,,,,
-      Split point,,15000.00,,,,,
-      ,,,,,,,
-      Year,Class code,Payroll,Expected loss rate,Discount ratio,Expected losses,Expected primary,Expected excess
-      2023,'0042,2500000.00,1.0000,0.4000,25000.00,10000.00,15000.00
-      2025,8810,5000000.00,1.0000,0.4000,50000.00,20000.00,30000.00
-      Total,,,,,75000.00,30000.00,45000.00
-      Rows outside the period,,0,,,,,
-      ,,,,,,,
-      Year,Claim number,Reported value,Primary,Excess,Carrier,Valued on,
-      2023,WC-1,4000.00,4000.00,0.00,Mutual,,
-      2024,WC-2,15000.00,15000.00,0.00,Mutual,,
-      2025,WC-3,165000.00,15000.00,150000.00,Mutual,2026-11-30,
-      Total,,184000.00,34000.00,150000.00,,,
-      Claims outside the period,,1,,,,,
-      ,,,,,,,
-      Weighting value (W),,0.1000,,,,,
-      Ballast value,,25000.00,,,,,
-      W × actual excess,,15000.00,,,,,
-      (1 − W) × expected excess,,40500.00,,,,,
-      Adjusted actual losses,,114500.00,,,,,
-      Adjusted expected losses,,100000.00,,,,,
-      Years without payroll,,2024,,,,,
-      Experience mod,,1.15,,,,,
+      Employer,Acme,,,,,,,,
+      Plan,2027,,,,,,,,
+      Experience period,2023 to 2025,,,,,,,,
+      Computed at,{office.worksheet().text_at("computed_at")},,,,,,,,
+      Split point,,15000.00,,,,,,,
+      Loss limit,,none,,,,,,,
+      Medical-only share,,none,,,,,,,
+      ,,,,,,,,,
+      Year,Class code,Payroll,Expected loss rate,Discount ratio,Expected losses,Expected primary,Expected excess,,
+      2023,'0042,2500000.00,1.0000,0.4000,25000.00,10000.00,15000.00,,
+      2025,8810,5000000.00,1.0000,0.4000,50000.00,20000.00,30000.00,,
+      Total,,,,,75000.00,30000.00,45000.00,,
+      Rows outside the period,,0,,,,,,,
+      ,,,,,,,,,
+      Year,Claim number,Reported value,Primary,Excess,Carrier,Valued on,Medical only,Counted primary,Counted excess
+      2023,WC-1,4000.00,4000.00,0.00,Mutual,,no,4000.00,0.00
+      2024,WC-2,15000.00,15000.00,0.00,Mutual,,no,15000.00,0.00
+      2025,WC-3,165000.00,15000.00,150000.00,Mutual,2026-11-30,no,15000.00,150000.00
+      Total,,184000.00,34000.00,150000.00,,,,34000.00,150000.00
+      Claims outside the period,,1,,,,,,,
+      ,,,,,,,,,
+      Weighting value (W),,0.1000,,,,,,,
+      Ballast value,,25000.00,,,,,,,
+      W × counted excess,,15000.00,,,,,,,
+      (1 − W) × expected excess,,40500.00,,,,,,,
+      Adjusted actual losses,,114500.00,,,,,,,
+      Adjusted expected losses,,100000.00,,,,,,,
+      Mod before maximum,,1.15,,,,,,,
+      Maximum mod,,none,,,,,,,
+      Years without payroll,,2024,,,,,,,
+      Experience mod,,1.15,,,,,,,
+      """
+  })
+}
+
+test "the download shows what each claim counts for, and the plan's limits" {
+  with_server(() => {
+    office = open_office()
+    Office { admin, acme, .. } = office
+    expect office.change_plan(limited_plan.replace("1.25", "1.00")).status() == 200
+    expect admin.patch(office.enter_one_claim(), `{"reported_value":2000000}`).status() == 200
+    second = office.add_claim("WC-2", 20_000, year: 2025)
+    expect admin.patch(second, `{"medical_only":true}`).status() == 200
+
+    rows = csv.rows(admin.get("{acme}/worksheet.csv").body, ',')
+    expect rows.all(cells => cells.size == 10)
+    lines = rows.map(cells => cells.join(","))
+    expect lines[4..7].join("\n") == """
+      Split point,,15000.00,,,,,,,
+      Loss limit,,200000.00,,,,,,,
+      Medical-only share,,0.3000,,,,,,,
+      """
+    expect lines[16..].join("\n") == """
+      2024,WC-1,2000000.00,15000.00,1985000.00,Mutual,,no,15000.00,185000.00
+      2025,WC-2,20000.00,15000.00,5000.00,Mutual,,yes,4500.00,1500.00
+      Total,,2020000.00,30000.00,1990000.00,,,,19500.00,186500.00
+      Claims outside the period,,0,,,,,,,
+      ,,,,,,,,,
+      Weighting value (W),,0.1000,,,,,,,
+      Ballast value,,25000.00,,,,,,,
+      W × counted excess,,18650.00,,,,,,,
+      (1 − W) × expected excess,,40500.00,,,,,,,
+      Adjusted actual losses,,103650.00,,,,,,,
+      Adjusted expected losses,,100000.00,,,,,,,
+      Mod before maximum,,1.04,,,,,,,
+      Maximum mod,,1.00,,,,,,,
+      Years without payroll,,none,,,,,,,
+      Experience mod,,1.00,,,,,,,
       """
   })
 }
@@ -61,6 +102,7 @@ test "a name can't run as a formula or break the download" {
     file = office.admin.get("{office.acme}/worksheet.csv")
     expect file.status() == 200
     expect file.body.contains("'=1+1") and file.body.contains("'@SUM(1)")
+    expect file.body.contains("Mod before maximum,,none,")
     expect file.body.contains("none: no losses are expected")
   })
 }
@@ -72,8 +114,8 @@ test "a spreadsheet won't turn a carrier into a number, or a claim number into a
     body = claim_of(add_carrier(admin, "00123"), "MAR2045", 100)
     expect admin.post("{acme}/claims", body).status() == 201
     lines = csv.rows(admin.get("{acme}/worksheet.csv").body, ',').map(cells => cells.join(","))
-    expect lines.has("2024,'MAR2045,100.00,100.00,0.00,'00123,,")
-    expect lines.has("Plan,'January 2027,,,,,,")
+    expect lines.has("2024,'MAR2045,100.00,100.00,0.00,'00123,,no,100.00,0.00")
+    expect lines.has("Plan,'January 2027,,,,,,,,")
   })
 }
 
