@@ -1,6 +1,6 @@
-// Runs generated edits on both the server and a plain model of SPEC.md, which shares no code with
-// it. This covers what the proofs leave out: that each route saves what it was sent, and the cache,
-// the events and the CSV.
+// Runs generated edits on both the server and a plain model of SPEC.md and NOTES.md, which shares
+// no code with it. This covers what the proofs leave out: that each route saves what it was sent,
+// and the cache, the events and the CSV.
 import csv
 import json
 import server/scenarios { Reply, TestClient, kill, start }
@@ -15,6 +15,8 @@ type Which = Int where 0 <= it <= 1
 type Year = Int where 2022 <= it <= 2026
 type Cents = Int where 0 <= it <= 5_000_000
 type Thousands = Int where 0 <= it <= 9_000
+type Share = Int where 0 <= it <= 10_000   // in ten-thousandths
+type Maximum = Int where 100 <= it <= 150  // in hundredths
 
 type Month = Int where 10 <= it <= 12  // A claim is valued on its first day, in 2026.
 
@@ -31,11 +33,15 @@ type Edit =
   )
   | correct_claim(at: Which, carrier: Which, number: Which, year: Year)
   | date_claim(at: Which, month: Month?)
+  | mark_claim(at: Which, medical_only: Bool?)
   | remove_claim(at: Which)
-  | revise(carrier: Which, number: Which, value: Cents, month: Month?)
+  | revise(carrier: Which, number: Which, value: Cents, month: Month?, medical_only: Bool?)
   | move_period(employer: Which, first_year: Year)
   | switch_plan(employer: Which, plan: Which)
   | move_split(plan: Which, split_point: Cents)
+  | set_limit(plan: Which, limit: Cents?)
+  | set_share(plan: Which, share: Share?)
+  | set_maximums(plan: Which, first: Maximum?, second: Maximum?)
   | crash
 
 type Edits = List<Edit> where it.size <= 12
@@ -50,10 +56,18 @@ data ModelClaim {
   year: Int,
   cents: Int,
   month: Int?,
+  medical_only: Bool = false,
+}
+
+data ModelPlan {
+  split_point: Int = 1_500_000,
+  limit: Int? = none,
+  share: Int? = none,
+  maximums: List<Int?> = [none, none],
 }
 
 data Model {
-  split_points: List<Int> = [1_500_000, 1_500_000],
+  settings: List<ModelPlan> = [ModelPlan {}, ModelPlan {}],
   plans: List<Int> = [0, 0],
   first_years: List<Int> = [2023, 2023],
   payroll: List<ModelRow> = [],
@@ -88,7 +102,26 @@ fn in_dollars(cents: Int) -> Text { "{cents / 100}.{(cents % 100).zero_pad(2)}" 
 
 fn date_in(month: Int?) -> Text? { month.map(number => "2026-{number}-01") }
 
-fn date_json(month: Int?) -> Text { date_in(month).map(date => json.quote(date)) else "null" }
+fn as_json(text: Text?) -> Text { text.map(it => json.quote(it)) else "null" }
+
+fn date_json(month: Int?) -> Text { as_json(date_in(month)) }
+
+fn two_places(units: Int?) -> Text? { units.map(it => in_dollars(it)) }
+
+fn four_places(units: Int?) -> Text? {
+  units.map(it => "{it / 10_000}.{(it % 10_000).zero_pad(4)}")
+}
+
+// Millionths of a dollar, with any fraction of a cent.
+fn in_full(millionths: Int) -> Text {
+  fraction = ".{(millionths % 10_000).zero_pad(4)}".trim_chars("0")
+  "{in_dollars(millionths / 10_000)}{fraction[1..]}"
+}
+
+// Sends one of a plan's settings, or null, and returns the status.
+fn Server.set(self, plan: Int, field: Str, value: Text?) -> Int {
+  @rater.patch("/plans/{@plan_ids[plan]}", "\{\"{field}\":{as_json(value)}}").status()
+}
 
 fn Model.find_claim(self, carrier: Int, number: Int) -> Int? {
   @claims.find_where(it => it.carrier == carrier and it.number == number)
@@ -152,15 +185,21 @@ fn Model.apply(edit self, server: Server, change: Edit) {
       expect rater.patch(path, "\{\"valued_on\":{date_json(month)}}").status() == 200
       @claims[at].month = month
     }
+    :mark_claim(at, medical_only) => if at < @claims.size {
+      path = "{employer_paths[@claims[at].employer]}/claims/{@claims[at].id}"
+      expect rater.patch(path, "\{\"medical_only\":{json.encode(medical_only)}}").status() == 200
+      @claims[at].medical_only = medical_only == true
+    }
     :remove_claim(at) => if at < @claims.size {
       removed = @claims.remove(at)
       expect rater.delete("{employer_paths[removed.employer]}/claims/{removed.id}").status() == 204
     }
-    :revise(carrier, number, cents, month) => {
+    :revise(carrier, number, cents, month, medical_only) => {
       body = json.object()
         .put("number", "wc-{number}")
         .put("reported_value", in_dollars(cents))
         .put("valued_on", date_in(month))
+        .put("medical_only", medical_only)
         .finish()
       status = scripts[carrier].post("/revisions", body).status()
       match @find_claim(carrier, number) {
@@ -170,6 +209,7 @@ fn Model.apply(edit self, server: Server, change: Edit) {
           expect status == 200
           @claims[at].cents = cents
           if month is not none { @claims[at].month = month }
+          if medical_only is some(mark) { @claims[at].medical_only = mark }
         }
       }
     }
@@ -187,11 +227,24 @@ fn Model.apply(edit self, server: Server, change: Edit) {
       @plans[employer] = plan
     }
     :move_split(plan, cents) => {
-      expect rater.patch(
-        "/plans/{plan_ids[plan]}",
-        json.object().put("split_point", in_dollars(cents)).finish(),
-      ).status() == 200
-      @split_points[plan] = cents
+      fits = cents <= (@settings[plan].limit else cents)
+      expect server.set(plan, "split_point", in_dollars(cents)) == if fits { 200 } else { 400 }
+      if fits { @settings[plan].split_point = cents }
+    }
+    :set_limit(plan, limit) => {
+      fits = not (limit is some(cents) and cents < @settings[plan].split_point)
+      expect server.set(plan, "loss_limit", two_places(limit)) == if fits { 200 } else { 400 }
+      if fits { @settings[plan].limit = limit }
+    }
+    :set_share(plan, share) => {
+      expect server.set(plan, "medical_only_share", four_places(share)) == 200
+      @settings[plan].share = share
+    }
+    :set_maximums(plan, first, second) => {
+      whole = scenes.plan_with_maximums(as_json(two_places(first)), as_json(two_places(second)))
+      bands = whole.replace(`"split_point":15000,`, "")
+      expect rater.patch("/plans/{plan_ids[plan]}", bands).status() == 200
+      @settings[plan].maximums = [first, second]
     }
     :crash => {
       kill()
@@ -203,7 +256,7 @@ fn Model.apply(edit self, server: Server, change: Edit) {
 // All that's behind one employer's worksheet.
 data Figures {
   plan: Int,
-  split_point: Int,
+  settings: ModelPlan,
   first_year: Int,
   payroll: List<ModelRow>,
   claims: List<ModelClaim>,
@@ -212,24 +265,40 @@ data Figures {
 fn Model.figures_of(self, employer: Int) -> Figures {
   Figures {
     plan: @plans[employer],
-    split_point: @split_points[@plans[employer]],
+    settings: @settings[@plans[employer]],
     first_year: @first_years[employer],
     payroll: @payroll.filter(it => it.employer == employer),
     claims: @claims.filter(it => it.employer == employer),
   }
 }
 
-// In cents. `payroll_of` and `sample_plan` have the rates and the bands.
-fn mod_for(expected: Int, primary: Int, excess: Int) -> Text? {
+// A claim's counted primary and excess, in millionths of a dollar.
+fn ModelPlan.counted(self, row: ModelClaim) -> (Int, Int) {
+  var cents = row.cents, share = 10_000
+  if @limit is some(limit) and cents > limit { cents = limit }
+  if row.medical_only and @share is some(set) { share = set }
+  if cents <= @split_point { return (cents * share, 0) }
+  (@split_point * share, (cents - @split_point) * share)
+}
+
+// `payroll_of` and `sample_plan` have the rates and the bands. Amounts are in millionths of a
+// dollar.
+fn band_of(expected: Int) -> Which {
+  if expected < 50_000_000_000 { 0 } else { 1 }
+}
+
+// In hundredths, before any maximum.
+fn mod_for(expected: Int, primary: Int, excess: Int) -> Int? {
   if expected == 0 { return none }
-  (percent, ballast) = if expected < 5_000_000 { (5, 2_000_000) } else { (10, 2_500_000) }
+  (percent, ballast) = [(5, 20_000_000_000), (10, 25_000_000_000)][band_of(expected)]
   hundredfold = 100 * (primary + ballast) + percent * excess + (100 - percent) * (expected * 6 / 10)
   (hundredths, left) = (hundredfold / (expected + ballast), hundredfold % (expected + ballast))
-  in_dollars(if 2 * left >= expected + ballast { hundredths + 1 } else { hundredths })
+  if 2 * left >= expected + ballast { hundredths + 1 } else { hundredths }
 }
 
 // Expects the JSON and the CSV to have just these figures.
 fn Figures.expect_in(self, sheet: Reply, file: Reply) {
+  ModelPlan { split_point, limit, share, maximums } = @settings
   payroll = @payroll.filter(it => @first_year <= it.year < @first_year + 3)
   claims = @claims.filter(it => @first_year <= it.year < @first_year + 3).sorted_by(it => it.year)
   expect sheet.int_at("payroll.size") == payroll.size and sheet.int_at("claims.size") == claims.size
@@ -248,19 +317,39 @@ fn Figures.expect_in(self, sheet: Reply, file: Reply) {
     expect sheet.text_at("claims.{at}.id") == row.id
     expect sheet.text_at("claims.{at}.reported_value") == in_dollars(row.cents)
     expect sheet.json_at("claims.{at}.valued_on") == date_json(row.month)
-    parts = [row.cents, min(row.cents, @split_point), max(row.cents - @split_point, 0)].map(
+    parts = [row.cents, min(row.cents, split_point), max(row.cents - split_point, 0)].map(
       cents => in_dollars(cents)
     )
     date = date_in(row.month) else ""
     reported = "{row.year},WC-{row.number},{parts.join(",")},Carrier {row.carrier},{date}"
-    csv_lines.push("{reported},no,{parts[1]},{parts[2]}")
+    (primary, excess) = @settings.counted(row)
+    expect sheet.json_at("claims.{at}.medical_only") == "{row.medical_only}"
+    expect sheet.text_at("claims.{at}.counted_primary") == in_full(primary)
+    expect sheet.text_at("claims.{at}.counted_excess") == in_full(excess)
+    mark = if row.medical_only { "yes" } else { "no" }
+    csv_lines.push("{reported},{mark},{in_full(primary)},{in_full(excess)}")
   }
 
-  primary = claims.sum(it => min(it.cents, @split_point))
-  mod = mod_for(payroll.sum(it => it.dollars), primary, claims.sum(it => it.cents) - primary)
-  expect sheet.json_at("mod") == (mod.map(text => json.quote(text)) else "null")
+  expected = payroll.sum(it => it.dollars) * 10_000
+  counted = claims.map(it => @settings.counted(it))
+  before = mod_for(expected, counted.sum(it => it.0), counted.sum(it => it.1))
+  maximum = maximums[band_of(expected)]
+  mod = two_places(
+    if before is some(high) and maximum is some(most) and high > most { maximum } else { before }
+  )
+  expect sheet.json_at("mod") == as_json(mod)
 
   rows = csv.rows(file.body, ',')
+  for (field, label, figure) in [
+    ("loss_limit", "Loss limit", two_places(limit)),
+    ("medical_only_share", "Medical-only share", four_places(share)),
+    ("mod_before_maximum", "Mod before maximum", two_places(before)),
+    ("max_mod", "Maximum mod", two_places(maximum)),
+  ] {
+    expect sheet.json_at(field) == as_json(figure)
+    expect rows.any(cells => cells[0] == label and cells[2] == (figure else "none"))
+  }
+
   expect rows.filter(cells => cells[0].to_int() is not none).map(cells => cells.join(","))
     == csv_lines
   expect rows[rows.size - 1][2] == (mod else "none: no losses are expected")
@@ -280,6 +369,7 @@ const opening: [Edit] = [
   :put_payroll(1, 2025, 0, 7_500),
   :add_claim(0, 0, 0, 2025, 2_000_050, 11),
   :add_claim(1, 1, 0, 2023, 400_000, none),
+  :mark_claim(0, true),
 ]
 
 fn check_against_model(edits: [Edit]) {
@@ -311,20 +401,20 @@ test "after any edits, each worksheet, its CSV and its events agree with the mod
 
 test "each kind of edit agrees with the model" {
   check_against_model([
-    :revise(0, 0, 1_500_001, none),
-    :revise(0, 0, 7, 10),
-    :revise(0, 0, 1_500_001, 12),
+    :revise(0, 0, 1_500_001, none, none),
+    :revise(0, 0, 7, 10, none),
+    :revise(0, 0, 1_500_001, 12, none),
     :date_claim(0, 10),
-    :revise(0, 0, 1_500_002, 10),
+    :revise(0, 0, 1_500_002, 10, none),
     :date_claim(0, none),
-    :revise(0, 1, 1, none),
+    :revise(0, 1, 1, none, none),
     :add_claim(0, 1, 0, 2024, 1, none),
     :add_claim(0, 1, 1, 2023, 1_500_000, 12),
     :correct_claim(0, 1, 0, 2024),
     :correct_claim(1, 0, 1, 2026),
     :crash,
-    :revise(1, 0, 5, none),
-    :revise(0, 1, 5, 11),
+    :revise(1, 0, 5, none, none),
+    :revise(0, 1, 5, 11, none),
     :move_period(1, 2024),
     :move_split(1, 100),
     :switch_plan(0, 1),
@@ -333,5 +423,27 @@ test "each kind of edit agrees with the model" {
     :put_payroll(1, 2025, 0, 0),
     :remove_payroll(0, 2023, 1),
     :remove_payroll(0, 2023, 0),
+  ])
+}
+
+test "each edit of a limit, a share, a maximum or a mark agrees with the model" {
+  check_against_model([
+    :set_share(0, 3_333),
+    :revise(0, 0, 4_999_999, none, none),
+    :set_limit(0, 1_499_999),
+    :set_limit(0, 2_000_001),
+    :move_split(0, 2_000_002),
+    :move_split(0, 2_000_001),
+    :revise(0, 0, 4_999_999, 10, false),
+    :revise(0, 0, 4_999_999, 11, false),
+    :set_maximums(0, 110, none),
+    :crash,
+    :revise(1, 0, 1, none, true),
+    :mark_claim(1, none),
+    :set_limit(0, none),
+    :set_share(0, 10_000),
+    :set_share(0, none),
+    :set_maximums(1, 100, 100),
+    :switch_plan(0, 1),
   ])
 }
