@@ -41,6 +41,13 @@ def call(token, method, path, body=None, status=200):
     return text and json.loads(text)
 
 
+def has_no_limits(admin, employer):
+    plan = call(admin, "GET", "/plans")["items"][0]
+    settings = [plan["loss_limit"], plan["medical_only_share"]] + [band["max_mod"] for band in plan["bands"]]
+    marks = [row["medical_only"] for row in call(admin, "GET", f"{employer}/claims")["items"]]
+    return settings == [None] * 4 and marks == [False, False]
+
+
 def contents(folder):
     return {file.name: file.read_bytes() for file in folder.iterdir()}
 
@@ -60,6 +67,7 @@ with server(ADMIN):
     acme = "/employers/" + call(admin, "GET", "/employers")["items"][0]["id"]
     sheet = call(admin, "GET", f"{acme}/worksheet")
     assert (sheet["mod"], sheet["totals"]["adjusted_actual"]) == ("1.06", "105500.00")
+    assert has_no_limits(admin, acme)
     assert sheet["version"] == {"employer": 6, "plan": 1}
     assert [row["valued_on"] for row in call(admin, "GET", f"{acme}/claims")["items"]] == [None, None]
 
@@ -91,3 +99,15 @@ with server(ADMIN):
     sheet = call(admin, "GET", f"{acme}/worksheet")
     assert (sheet["mod"], sheet["totals"]["adjusted_actual"]) == ("2.95", "294500.00")
     assert [line["valued_on"] for line in sheet["claims"]] == ["2026-11-30", None]
+    assert has_no_limits(admin, acme)
+
+    # Its rows take the new settings, and keep them.
+    plan = call(admin, "GET", "/plans")["items"][0]
+    plan["bands"][1]["max_mod"] = 1
+    changes = {"loss_limit": 200000, "medical_only_share": 0.3, "bands": plan["bands"]}
+    call(admin, "PATCH", "/plans/" + plan["id"], changes)
+    call(admin, "PATCH", f"{acme}/claims/" + sheet["claims"][1]["id"], {"medical_only": True})
+
+with server(ADMIN):
+    sheet = call(admin, "GET", f"{acme}/worksheet")
+    assert (sheet["mod_before_maximum"], sheet["mod"]) == ("1.04", "1.00")
