@@ -23,7 +23,7 @@ pub spec fn has_heading_of(sheet: Worksheet, state: State, employer_id: Str) -> 
 }
 
 // A setting is missing from the worksheet just when it's unset.
-spec fn shows_setting(text: Text?, units: Int?, places: Int) -> Bool {
+pub spec fn shows_setting(text: Text?, units: Int?, places: Int) -> Bool {
   set = units else return text is none
   text is some(shown) and shows(shown, set, places)
 }
@@ -147,6 +147,7 @@ pub spec fn is_split_at(line: ClaimLine, split_point: [u8]) -> Bool {
 // A claim counts for the lower of its value and the loss limit, split at the split point. If
 // it's medical-only, both parts are multiplied by any share.
 pub spec fn is_counted_as(line: ClaimLine, sheet: Worksheet) -> Bool {
+  opaque
   reported = value_of(line.reported_value)
   limited = if sheet.loss_limit is some(limit) { min(reported, value_of(limit)) } else { reported }
   primary = min(limited, value_of(sheet.split_point))
@@ -163,6 +164,7 @@ pub spec fn is_counted_as(line: ClaimLine, sheet: Worksheet) -> Bool {
 // Neither counted part is negative or more than the reported one, and together they're within the
 // loss limit.
 pub spec fn counts_for_no_more(line: ClaimLine, loss_limit: Text?) -> Bool {
+  opaque
   (primary, excess) = (value_of(line.counted_primary), value_of(line.counted_excess))
   is_number(line.counted_primary)
     and is_number(line.counted_excess)

@@ -32,6 +32,16 @@ pub fn payroll_of(state: State, employer_id: Str, first_year: Year) -> List<Payr
 
 // The years of the period, rising, in which none of these rows has any payroll.
 pub fn years_without_payroll(rows: [PayrollRow], first_year: Year) -> List<Int> {
+  claim every year: Int {
+    result.has(year)
+      == (is_in_period(year, first_year)
+        and every (key, exposure) in rows { key.1 != year or exposure.payroll == 0 })
+  }
+
+  claim every j in 0..result.size {
+    every i in 0..j { result[i] < result[j] }
+  }
+
   years: List<Int> = [first_year, first_year + 1, last_year(first_year)]
   years.filter(year => not rows.any(((key, exposure)) => key.1 == year and exposure.payroll > 0))
 }

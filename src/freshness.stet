@@ -79,6 +79,16 @@ pub fn same_version_same_worksheet(
   prove kept.claims.size == fresh.claims.size
   prove every i in 0..kept.claims.size { kept.claims[i] == fresh.claims[i] }
   prove kept.totals == fresh.totals
+  prove kept.loss_limit == fresh.loss_limit by { cases kept.loss_limit is none }
+  prove kept.medical_only_share == fresh.medical_only_share by {
+    cases kept.medical_only_share is none
+  }
+
+  prove kept.max_mod == fresh.max_mod by { cases kept.max_mod is none }
+  prove kept.mod_before_maximum == fresh.mod_before_maximum by {
+    cases kept.mod_before_maximum is none
+  }
+
   prove kept.mod == fresh.mod by { cases kept.mod is none }
   prove kept.claims_outside_period == fresh.claims_outside_period
   Worksheet { ..kept, computed_at: now } == fresh

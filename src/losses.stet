@@ -26,7 +26,12 @@ pub data Terms { split_point: Money, loss_limit: Money? = none, medical_only_sha
 pub fn counted_losses(loss: Loss, terms: Terms) -> Losses {
   claim never panics
   claim result.primary.units + result.excess.units == result.total.units
-  claim result.total.units <= loss.reported_value.units * units_per_cent
+
+  // It never counts for more than was reported, in either part, or for more than the limit.
+  spec reported = split(loss.reported_value, terms.split_point)
+  claim result.primary.units <= reported.primary.units * units_per_cent
+  claim result.excess.units <= reported.excess.units * units_per_cent
+  claim if terms.loss_limit is some(limit) { result.total.units <= limit.units * units_per_cent }
 
   limited = min(loss.reported_value, terms.loss_limit else loss.reported_value)
   parts = split(limited, terms.split_point)

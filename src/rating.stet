@@ -6,6 +6,8 @@
 //
 // W is the weighting value for the employer's size, and B is the ballast value. The mod is that,
 // rounded, or the maximum for the employer's size if that's lower.
+part proofs/rating
+
 import ./figures { exactly, Figure, Money, units_per_cent, whole }
 import ./losses {
   counted_losses, expected_losses, Exposure, Loss, Losses, max_line_units, split, Terms,
@@ -46,18 +48,11 @@ pub fn rate(exposures: [Exposure], claims: [Loss], terms: Terms, bands: Bands) -
   claim result.counted.primary.units
     == claims.sum(loss => counted_losses(loss, terms).primary.units)
   claim result.counted.excess.units == claims.sum(loss => counted_losses(loss, terms).excess.units)
+  claim result.counted.primary.units + result.counted.excess.units == result.counted.total.units
 
   claim result.band == band_for(bands, result.expected.total)
   claim follows_formula(result)
-  claim (result.mod is none) == (result.expected.total.units == 0)
-  claim (result.mod_before_maximum is none) == (result.mod is none)
-  claim if result.mod_before_maximum is some(mod) {
-    rounds_to(result.adjusted_actual.units, result.adjusted_expected.units, mod.units)
-  }
-
-  claim if result.mod is some(mod) and result.mod_before_maximum is some(before) {
-    mod.units == min(before.units, result.band.max_mod?.units else before.units)
-  }
+  claim has_its_mod(result)
 
   expected = total_expected(exposures)
   actual = total_actual(claims, terms.split_point)
@@ -165,6 +160,19 @@ spec fn follows_formula(rating: Rating) -> Bool {
     and rating.adjusted_expected.units == expected.total.units * 10_000 + ballast
 }
 
+// The formula's result is rounded once, and the mod is the lower of that and the band's maximum.
+// Both are missing just when no losses are expected.
+spec fn has_its_mod(rating: Rating) -> Bool {
+  if rating.expected.total.units == 0 {
+    return rating.mod is none and rating.mod_before_maximum is none
+  }
+
+  rating.mod is some(mod)
+    and rating.mod_before_maximum is some(before)
+    and rounds_to(rating.adjusted_actual.units, rating.adjusted_expected.units, before.units)
+    and mod.units == min(before.units, rating.band.max_mod?.units else before.units)
+}
+
 // Whether above / below is at least half a hundredth under `hundredths`, and less than half over.
 spec fn rounds_to(above: Int, below: Int, hundredths: Int) -> Bool {
   (2 * hundredths - 1) * below <= 200 * above < (2 * hundredths + 1) * below
@@ -186,6 +194,73 @@ pub proof fn worse_claim_is_never_rewarded(
 
   claim (rate(exposures, revised, terms, bands).mod?.units else 0)
     >= (rate(exposures, claims, terms, bands).mod?.units else 0)
+
+  higher_loss_counts_for_more(claims[at], revised[at], terms)
+  lower_lines_lower_totals(claims, terms, revised, terms)
+  lower_totals_lower_mod(
+    rate(exposures, claims, terms, bands),
+    rate(exposures, revised, terms, bands),
+  )
+}
+
+// Setting a limit, a share or any maximums where there were none never raises the mod.
+pub proof fn new_setting_never_raises_mod(
+  exposures: [Exposure],
+  claims: [Loss],
+  terms: Terms,
+  new_terms: Terms,
+  bands: Bands,
+  new_bands: Bands,
+) {
+  require exposures.size <= max_payroll_rows and claims.size <= max_claims
+  require only_adds_settings(terms, new_terms) and only_adds_maximums(bands, new_bands)
+
+  claim (rate(exposures, claims, new_terms, new_bands).mod?.units else 0)
+    <= (rate(exposures, claims, terms, bands).mod?.units else 0)
+
+  prove every i in 0..claims.size {
+    is_at_most(counted_losses(claims[i], new_terms), counted_losses(claims[i], terms))
+  } by {
+    new_setting_counts_for_less(claims[i], terms, new_terms)
+  }
+
+  lower_lines_lower_totals(claims, new_terms, claims, terms)
+  same_band_is_chosen(bands, new_bands, rate(exposures, claims, terms, bands).expected.total)
+  lower_totals_lower_mod(
+    rate(exposures, claims, new_terms, new_bands),
+    rate(exposures, claims, terms, bands),
+  )
+}
+
+spec fn only_adds_settings(was: Terms, now: Terms) -> Bool {
+  now.split_point == was.split_point
+    and (was.loss_limit is none or now.loss_limit == was.loss_limit)
+    and (was.medical_only_share is none or now.medical_only_share == was.medical_only_share)
+}
+
+spec fn only_adds_maximums(was: [Band], now: [Band]) -> Bool {
+  now.size == was.size and every i in 0..was.size { only_adds_maximum(was[i], now[i]) }
+}
+
+spec fn only_adds_maximum(was: Band, now: Band) -> Bool {
+  was == now or was == Band { ..now, max_mod: none }
+}
+
+// With no limit, share or maximum, the mod is the formula's for the claims as they were reported,
+// whether or not they're medical-only.
+pub proof fn plain_plan_counts_in_full(
+  exposures: [Exposure],
+  claims: [Loss],
+  split_point: Money,
+  bands: Bands,
+) {
+  require exposures.size <= max_payroll_rows and claims.size <= max_claims
+  require every band in bands { band.max_mod is none }
+
+  spec rated = rate(exposures, claims, Terms { split_point }, bands)
+  claim rated.counted == rated.actual and rated.mod == rated.mod_before_maximum
+
+  plain_lines_count_in_full(claims, split_point)
 }
 
 // An employer with no claims never gets a mod above 1.00.

@@ -6,7 +6,7 @@ import json { Json }
 import time { Date }
 import ./audit
 import ./experience
-import ./figures { Figure, money_text, rate_text, value_of }
+import ./figures { Figure, is_number, money_text, places_in, rate_text, shows, value_of }
 import ./losses { counted_losses, expected_losses, Exposure, Loss, split, Terms }
 import ./rating
 import ./state { Claim, State, Version }
@@ -110,7 +110,7 @@ pub fn compute(state: State, employer_id: Str, now: Moment) -> Worksheet {
   proof claim_columns_add_up(claims, reported, terms)
 
   rated = rating.rate(exposures, reported, terms, plan.bands)
-  Worksheet {
+  sheet = Worksheet {
     version: Version { employer: employer.revision, plan: plan.revision },
     computed_at: now,
     employer: employer.name,
@@ -130,6 +130,15 @@ pub fn compute(state: State, employer_id: Str, now: Moment) -> Worksheet {
     max_mod: mod_text(rated.band.maximum()),
     mod: mod_text(rated.mod),
   }
+
+  prove every line in sheet.claims {
+    audit.is_counted_as(line, sheet) and audit.counts_for_no_more(line, sheet.loss_limit)
+  } by {
+    counted_line_passes_audit(line, terms, sheet)
+  }
+
+  prove audit.shows_setting(sheet.max_mod, rated.band.max_mod?.units, 2)
+  sheet
 }
 
 fn payroll_line(year: Int, class_code: Str, exposure: Exposure) -> PayrollLine {
@@ -153,6 +162,7 @@ fn payroll_line(year: Int, class_code: Str, exposure: Exposure) -> PayrollLine {
 fn claim_line(state: State, id: Str, row: Claim, terms: Terms) -> ClaimLine {
   claim result.id == id and audit.shows_claim(result, row, state)
   claim has_parts_of(result, row.loss(), terms)
+  claim is_counted_under(result, terms)
 
   carrier = state.carriers.get(row.carrier_id) else panic("a claim's carrier exists")
   parts = split(row.reported_value, terms.split_point)
@@ -191,4 +201,9 @@ fn totals_of(rated: rating.Rating) -> Totals {
   }
 }
 
-fn mod_text(mod: Figure<2>?) -> Text? { mod?.text() }
+fn mod_text(mod: Figure<2>?) -> Text? {
+  claim audit.shows_setting(result, mod?.units, 2)
+  claim if result is some(text) { places_in(text) == 2 }
+
+  mod?.text()
+}

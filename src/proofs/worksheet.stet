@@ -52,3 +52,39 @@ spec fn has_parts_of(line: ClaimLine, loss: Loss, terms: Terms) -> Bool {
     and value_of(line.counted_primary) == counted_losses(loss, terms).primary.units * 10_000
     and value_of(line.counted_excess) == counted_losses(loss, terms).excess.units * 10_000
 }
+
+// `audit.is_counted_as` and `audit.counts_for_no_more`, by the plan's values and not their text.
+spec fn is_counted_under(line: ClaimLine, terms: Terms) -> Bool {
+  opaque
+  reported = value_of(line.reported_value)
+  limited = if terms.loss_limit is some(limit) {
+    min(reported, limit.units * cent)
+  } else {
+    reported
+  }
+
+  primary = min(limited, terms.split_point.units * cent)
+  share = if line.medical_only and terms.medical_only_share is some(set) {
+    set.units
+  } else {
+    10_000
+  }
+
+  value_of(line.counted_primary) * 10_000 == primary * share
+    and value_of(line.counted_excess) * 10_000 == (limited - primary) * share
+    and is_number(line.counted_primary)
+    and is_number(line.counted_excess)
+    and 0 <= value_of(line.counted_primary) <= value_of(line.primary)
+    and 0 <= value_of(line.counted_excess) <= value_of(line.excess)
+    and value_of(line.counted_primary) + value_of(line.counted_excess) <= limited
+}
+
+proof fn counted_line_passes_audit(line: ClaimLine, terms: Terms, sheet: Worksheet) {
+  require is_counted_under(line, terms)
+  require shows(sheet.split_point, terms.split_point.units, 2)
+  require audit.shows_setting(sheet.loss_limit, terms.loss_limit?.units, 2)
+  require audit.shows_setting(sheet.medical_only_share, terms.medical_only_share?.units, 4)
+  claim audit.is_counted_as(line, sheet) and audit.counts_for_no_more(line, sheet.loss_limit)
+
+  unfold is_counted_under(line, terms)
+}
