@@ -196,7 +196,6 @@ pub proof fn worse_claim_is_never_rewarded(
     >= (rate(exposures, claims, terms, bands).mod?.units else 0)
 
   higher_loss_counts_for_more(claims[at], revised[at], terms)
-  lower_lines_lower_totals(claims, terms, revised, terms)
   lower_totals_lower_mod(
     rate(exposures, claims, terms, bands),
     rate(exposures, revised, terms, bands),
@@ -224,7 +223,6 @@ pub proof fn new_setting_never_raises_mod(
     new_setting_counts_for_less(claims[i], terms, new_terms)
   }
 
-  lower_lines_lower_totals(claims, new_terms, claims, terms)
   same_band_is_chosen(bands, new_bands, rate(exposures, claims, terms, bands).expected.total)
   lower_totals_lower_mod(
     rate(exposures, claims, new_terms, new_bands),

@@ -15,22 +15,6 @@ proof fn new_setting_counts_for_less(loss: Loss, terms: Terms, new_terms: Terms)
   claim is_at_most(counted_losses(loss, new_terms), counted_losses(loss, terms))
 }
 
-proof fn lower_lines_lower_totals(low: [Loss], low_terms: Terms, high: [Loss], high_terms: Terms) {
-  require low.size == high.size
-  require every i in 0..low.size {
-    is_at_most(counted_losses(low[i], low_terms), counted_losses(high[i], high_terms))
-  }
-
-  claim low.sum(loss => counted_losses(loss, low_terms).primary.units)
-    <= high.sum(loss => counted_losses(loss, high_terms).primary.units)
-  claim low.sum(loss => counted_losses(loss, low_terms).excess.units)
-    <= high.sum(loss => counted_losses(loss, high_terms).excess.units)
-
-  if low.size > 0 {
-    lower_lines_lower_totals(low[..low.size - 1], low_terms, high[..low.size - 1], high_terms)
-  }
-}
-
 proof fn same_band_is_chosen(bands: Bands, new_bands: Bands, expected: Figure<12>) {
   require only_adds_maximums(bands, new_bands)
   claim only_adds_maximum(band_for(bands, expected), band_for(new_bands, expected))

@@ -85,6 +85,4 @@ proof fn counted_line_passes_audit(line: ClaimLine, terms: Terms, sheet: Workshe
   require audit.shows_setting(sheet.loss_limit, terms.loss_limit?.units, 2)
   require audit.shows_setting(sheet.medical_only_share, terms.medical_only_share?.units, 4)
   claim audit.is_counted_as(line, sheet) and audit.counts_for_no_more(line, sheet.loss_limit)
-
-  unfold is_counted_under(line, terms)
 }
