@@ -45,12 +45,11 @@ fn reply(id: Str, plan: Plan) -> PlanReply {
 
 fn plan_of(fields: PlanFields, revision: Int) -> Plan {
   PlanFields { name, split_point, loss_limit, medical_only_share, bands } = fields
-  plan = Plan { name, split_point, loss_limit, medical_only_share, bands, revision }
-  if plan.has_limit_below_split() {
+  if loss_limit is some(limit) and limit < split_point {
     fail error.with_field(error.bad_request("can't be below the split point"), "loss_limit")
   }
 
-  plan
+  Plan { name, split_point, loss_limit, medical_only_share, bands, revision }
 }
 
 fn create(caller: SignedIn<Text>, request: Request, fields: PlanFields) -> Response {

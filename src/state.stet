@@ -28,10 +28,6 @@ pub fn Plan.terms(self) -> Terms {
   Terms { split_point, loss_limit, medical_only_share }
 }
 
-pub fn Plan.has_limit_below_split(self) -> Bool {
-  @loss_limit is some(limit) and limit < @split_point
-}
-
 pub type Year = Int where 1900 <= it <= 9997
 
 // Its experience period is the three policy years that begin with `first_year`. `revision` rises
@@ -163,7 +159,7 @@ pub State is saved_state.Stored {
     }
 
     limits_fit = plans.all_changes(before.plans, (_, _, now) => {
-      not (now is some(plan) and plan.has_limit_below_split())
+      not (now is some(plan) and plan.loss_limit is some(limit) and limit < plan.split_point)
     })
 
     kept_limits_fit = tx.keeps_rule("a loss limit isn't below its split point", limits_fit)
