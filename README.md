@@ -4,14 +4,24 @@ An HTTP service that computes employers' experience mods from three years of pay
 Raters enter the figures, carriers' scripts revise claim values, and the service shows each
 employer's worksheet as JSON or CSV, and says when it changes.
 
-          actual primary + W × actual excess + (1 − W) × expected excess + B
-    mod = ------------------------------------------------------------------
-                              expected losses + B
+                         counted primary + W × counted excess + (1 − W) × expected excess + B
+    mod before maximum = --------------------------------------------------------------------
+                                                expected losses + B
+
+That's rounded once, to two places. The mod is the lower of it and any `max_mod` of the employer's
+band.
 
 A payroll row's expected losses are payroll / 100 × its expected loss rate, and its discount ratio is
 the share of them that's primary. A claim is primary up to the split point, and excess above it. The
 employer's rating plan has the split point, and bands that give the weighting (W) and ballast (B)
-values by expected losses. NOTES.md has the smaller rules.
+values by expected losses. To find what a claim counts for:
+1. Take the lower of its reported value and the plan's `loss_limit`, if it has one.
+2. Split that at the split point.
+3. If the claim is `medical_only`, multiply both parts by the plan's `medical_only_share`, if it has
+   one.
+
+Each claim is limited by itself. There is no joint limit for several claims from one accident.
+NOTES.md has the smaller rules.
 
 ## Running it
 
@@ -40,23 +50,27 @@ KEY=$(api /carriers/$CARRIER/keys --json '{"label": "nightly", "password": "a lo
 curl -s $URL/revisions -H "Authorization: Bearer $KEY" \
   --json '{"number": "WC-1", "reported_value": 265000, "valued_on": "2026-11-30"}'
 api $ACME/worksheet.csv            # The last row has the mod, 1.06.
+
+# The plan limits what one claim counts for.
+api /plans/$PLAN -X PATCH --json '{"loss_limit": 200000, "medical_only_share": 0.3}'
+api $ACME/worksheet | field mod    # 0.99
 ```
 
 | Who | Route | Body, or what it does |
 |-|-|-|
 | Anyone | `POST /login`, `GET /healthz` | `name`, `password` |
 | Rater | `POST /logout`, `POST /password` | `password`, `new_password` |
-| Rater | `GET`, `POST /plans`; `GET`, `PATCH /plans/:id` | `name`, `split_point`, `bands` |
+| Rater | `GET`, `POST /plans`; `GET`, `PATCH /plans/:id` | `name`, `split_point`, `bands` (each with an optional `max_mod`), optional `loss_limit` and `medical_only_share` |
 | Rater | `GET`, `POST /employers`; `GET`, `PATCH /employers/:id` | `name`, `plan_id`, `first_year` |
 | Rater | `GET /employers/:id/payroll`; `PUT`, `DELETE …/payroll/:year/:class_code` | `payroll`, `expected_loss_rate`, `discount_ratio` |
-| Rater | `GET`, `POST /employers/:id/claims`; `PATCH`, `DELETE …/claims/:claim_id` | `carrier_id`, `number`, `year`, `reported_value`, optional `valued_on` |
+| Rater | `GET`, `POST /employers/:id/claims`; `PATCH`, `DELETE …/claims/:claim_id` | `carrier_id`, `number`, `year`, `reported_value`, optional `valued_on` and `medical_only` |
 | Rater | `GET /employers/:id/worksheet`, `…/worksheet.csv` | The worksheet |
 | Rater | `GET /employers/:id/worksheet/changes` | Server-sent events: read the worksheet again at each `changed` |
 | Rater | `GET /carriers` | Lists them |
 | Admin | `POST /carriers` | `name` |
 | Admin | `GET`, `POST /carriers/:id/keys`; `DELETE …/keys/:key_id` | `label`, the admin's `password` |
 | Admin | `GET`, `POST /raters`; `DELETE /raters/:id` | `name`, `password` |
-| Carrier's key | `POST /revisions` | `number`, `reported_value`, optional `valued_on` |
+| Carrier's key | `POST /revisions` | `number`, `reported_value`, optional `valued_on` and `medical_only` |
 
 An admin is a rater too. Send figures as numbers or strings. A worksheet's are always strings, so
 that no reader rounds them. Lists other than keys come in pages: pass `?limit=`, and a page's `next`
@@ -73,8 +87,8 @@ Three things guard against a wrong mod:
   either end. Any other spelling, such as "Mutual Inc." or "Mutual" with a tab after it, counts as
   another carrier, and a claim that's entered under both counts twice.
 
-A release from before `valued_on` won't start once a claim has a date, so keep a backup if you may
-need to go back.
+An earlier release won't start on data that has a field that it doesn't know, such as a loss limit or
+a claim's date, so keep a backup if you may need to go back.
 
 ## Replacing an admin
 
@@ -95,22 +109,29 @@ to 100, and is 1 if unset. Go up one at a time, since nobody can remove an admin
 
 **Proved of every worksheet that's computed,** reading its figures from their text (src/audit.stet):
 - It has one line for each of the employer's payroll rows and claims in its three years, with the
-  saved figures and dates, and no other lines. It counts the rest as outside the period.
+  saved figures, dates and medical-only marks, and no other lines. It counts the rest as outside the
+  period. It shows the plan's loss limit and share, if they're set.
 - It names exactly the years of its period that have no row with payroll above 0, rising.
 - A claim's primary and excess parts are never negative and add up to its reported value. The
   primary part never exceeds the split point of the employer's plan, and there's no excess until it
   reaches it.
+- A claim's counted parts are exactly those of the three steps above. They're never negative, never
+  exceed its primary and excess parts, and together never exceed the loss limit.
 - A payroll line's expected losses and their parts are exact, and each total is the exact sum of the
   lines that are shown.
-- The band is the plan's for those expected losses, and the mod is the formula above, rounded once
-  to two places with halves up. It's missing only if no losses are expected.
+- The band is the plan's for those expected losses. The mod before the maximum is the formula above,
+  rounded once to two places with halves up. The mod is the lower of that and the band's maximum, so
+  it never exceeds the maximum. Both are missing only if no losses are expected.
 - Its JSON reads back as the same worksheet.
 
 The arithmetic is proved not to overflow, up to an employer's limits. That a request does get its
 worksheet, in time and in memory, is only tested, and so are the JSON's field names and the CSV.
 
-**Proved of the formula:** a higher claim never lowers the mod, and an employer with no claims never
-gets more than 1.00.
+**Proved of the formula** (src/rating.stet):
+- A higher claim never lowers the mod, unless it's also newly marked medical-only.
+- Setting a limit, a share or a maximum where there was none never raises the mod.
+- With none of them set, every claim counts in full, and the mod is the formula's.
+- An employer with no claims never gets more than 1.00.
 
 **Proved about stale worksheets** (src/freshness.stet, src/worksheets.stet):
 - However many changes lie between two moments, if an employer's `version` is the same at both, so
@@ -123,9 +144,9 @@ been acknowledged, are up to the library, and only tested here.
 
 **Proved about revisions:**
 - A revision is accepted if the carrier has a claim with that number, and any date that it has is
-  neither before the claim's nor after tomorrow. That claim then has the new value, and any new date.
-  Nothing else changes in any plan, employer, payroll row, carrier or claim, apart from its
-  employer's revision number.
+  neither before the claim's nor after tomorrow. That claim then has the new value, and any new date
+  or medical-only mark. Nothing else changes in any plan, employer, payroll row, carrier or claim,
+  apart from its employer's revision number.
 - Any other revision is refused, and changes nothing. None clears a claim's date or moves it back.
 - Its reply or refusal depends on no stored data but that carrier's own claims. This says nothing of
   timing.
@@ -135,8 +156,8 @@ route, each refusal's status and message, and that an acknowledged revision surv
 only tested.
 
 **Proved for every route:** an employer's plan and a claim's carrier exist, no claim is given a date
-after tomorrow, and no carrier is added under another's name. Which names count as the same is only
-tested.
+after tomorrow, no plan is saved with a loss limit below its split point, and no carrier is added
+under another's name. Which names count as the same is only tested.
 
 Every proof about saved data assumes that the library's store works as it says.
 
@@ -147,5 +168,5 @@ claim's number is unique, and the limits on rows.
 each route, removing an admin, live events, and revisions that overlap with readers, other edits,
 crashes and disk faults. src/model.tests compares the JSON, the CSV and the events with a plain model
 after generated edits. test/largest.py runs the largest employer through the built server, and
-compares its worksheet with one worked out in fractions. test/upgrade.py starts it on data that an
-earlier release saved, and expects the same mod.
+compares its worksheet with one worked out in fractions. test/upgrade.py starts it on data that
+earlier releases saved, and expects the same mods.
