@@ -10,7 +10,7 @@ None.
    no others. Its totals are the exact sums of those lines. Only the mod is rounded, once, to two
    places, with halves rounded up.
 4. Once a revision to a claim is saved, nobody who then asks is shown a worksheet that was computed
-   before it. The same goes for every other figure behind the worksheet.
+   before it. The same goes for every other figure behind the worksheet, and for a carrier's name.
 5. A higher claim whose `medical_only` is unchanged never lowers an employer's mod.
 6. A carrier can revise the values, dates and medical-only marks of its own claims, and can see or
    change nothing else.
@@ -23,6 +23,8 @@ None.
 12. Setting a loss limit, a medical-only share or a maximum where there was none never raises a mod.
     With none set, every claim counts in full and the mod is the formula's.
 13. A plan's loss limit is never below its split point.
+14. A rename never gives a carrier a name that another has, even when two requests arrive together.
+15. A rename changes no claim, no key and no mod, and one that's refused changes nothing.
 
 ## Other rules
 - There's one rating office, whose raters all share the employers.
@@ -73,9 +75,14 @@ None.
 - Claims and the worksheet's claim lines show `valued_on`, or null. The CSV has it after the carrier,
   or an empty cell. A new date alone refreshes the worksheet, but never affects the mod.
 - A claim's earlier values aren't kept.
-- Adding a carrier gets 409 `name_taken` if another has that name, ignoring the case of ASCII letters
-  and any spaces at either end. A name is kept as typed. Carriers that were saved under one name
-  before this rule keep working.
+- Adding or renaming a carrier gets 409 `name_taken` if another has that name, ignoring the case of
+  ASCII letters and any spaces at either end. A name has 1 to 200 characters, isn't blank, and is
+  kept as typed. Carriers that were saved under one name before this rule keep working.
+- A rename that leaves `name` out, or sends it exactly as it is, gets 200 and changes nothing, even
+  if another carrier has that name. A null name gets 400.
+- A carrier's earlier names aren't kept, and one that no carrier has is free for any other.
+- A rename refreshes the worksheet of each employer that has a claim with that carrier, in any year,
+  and raises the `employer` of its `version`. Other worksheets are kept.
 - A rater or a carrier's key can use 100,000 idempotency keys in a day. More get 429.
 - A request's body can be 64 KiB, or 128 KiB for a plan.
 - Saving a figure as it already is sends no event, and keeps the worksheet. A worksheet is also
