@@ -39,6 +39,7 @@ test "each route takes its largest figures, however the JSON is indented" {
       (admin, "PATCH", acme, employer, 200),
       (admin, "PUT", "{acme}/payroll/2023/0123456789", payroll, 200),
       (admin, "POST", "/carriers", "\{\"name\":{name}}", 201),
+      (admin, "PATCH", "/carriers/{carrier_id}", "\{\"name\":{name.replace("1e", "1f")}}", 200),
       (admin, "PATCH", office.add_claim("WC-1", 1), row, 200),
       (admin, "POST", "{acme}/claims", row.replace("003c", "003e"), 201),
       (office.script(), "POST", "/revisions", "\{{revision}}", 200),

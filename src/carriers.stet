@@ -8,26 +8,31 @@ import server/http { Created, Reply, Request, Response, SignedIn, Staff }
 import server/members
 import server/verbs { Verbs }
 import ./paging { Page, Wanted }
-import ./state { Carrier, database, Name, name_key }
+import ./state { Carrier, database, Name, name_key, State }
 
 pub fn add_routes(edit router: http.Router<Text>) {
   router.write("POST /carriers", create)
   router.read("GET /carriers", list)
+  router.write("PATCH /carriers/:id", change)
   router.read("GET /carriers/:id/keys", list_keys)
   router.write("DELETE /carriers/:id/keys/:key_id", revoke_key)
   router.with(members.slow, group => group.write("POST /carriers/:id/keys", create_key))
 }
 
-data NewCarrier is Json { name: Name }
+data CarrierFields is Json { name: Name }
 data CarrierReply is Json { id: Text, name: Text }
 
-fn create(admin: Staff<Text>, request: Request, new: NewCarrier) -> Response {
-  database.write(request, admin, (state, tx) => {
-    if state.carriers.count_by(it => it.name, name_key(new.name)) > 0 {
-      fail error.conflict("there's already a carrier with that name", code: "name_taken")
-    }
+// Refuses a name that any carrier but this one has.
+fn check_name(state: State, id: Str, name: Name) {
+  if state.carriers.all_with_key(it => it.name, name_key(name)).keys().any(other => other != id) {
+    fail error.conflict("there's already a carrier with that name", code: "name_taken")
+  }
+}
 
+fn create(admin: Staff<Text>, request: Request, new: CarrierFields) -> Response {
+  database.write(request, admin, (state, tx) => {
     id = tx.new_id()
+    check_name(state, id, new.name)
     state.carriers.insert(id, Carrier { name: new.name })
     Created(CarrierReply { id, name: new.name }).respond()
   })
@@ -41,6 +46,27 @@ fn list(_: SignedIn<Text>, request: Request, wanted: Wanted) -> Page<CarrierRepl
       name: it.name,
     }))
   })
+}
+
+fn change(
+  admin: Staff<Text>,
+  request: Request,
+  id: Str,
+  patch: http.Patch<CarrierFields>,
+) -> Response {
+  database.write(request, admin, (state, _) => {
+    current = error.found(state.carriers.get(id))
+    CarrierFields { name } = patch.applied_to(CarrierFields { name: current.name })
+    rename(edit state, id, name)
+    http.json_of(200, CarrierReply { id, name })
+  })
+}
+
+fn rename(edit state: State, id: Str, name: Name) {
+  // This comes before the check, since older data may have another carrier with the same name.
+  if state.carriers.get(id)?.name == name { return }
+  check_name(state, id, name)
+  state.save_carrier(id, Carrier { name })
 }
 
 // It needs the admin's password, so that a stolen session can't make a key.

@@ -18,7 +18,8 @@ fn set_up(name: Str) -> Customer {
   _ = admin.delete("/raters/{spare_id}")
   plan_id = rater.post("/plans", scenes.limited_plan).text_at("id")
   _ = rater.patch("/plans/{plan_id}", scenes.limited_plan.replace("15000", "16000"))
-  carrier_id = add_carrier(admin, "{name} mutual")
+  carrier_id = add_carrier(admin, "{name} mutal")
+  _ = scenes.rename_carrier(admin, carrier_id, "{name} mutual")
   _ = Office {
     admin: rater,
     plan_id,
@@ -31,7 +32,7 @@ fn set_up(name: Str) -> Customer {
   Customer {
     people: [rater, script],
     staff: [admin],
-    staff_only: ["/raters/*", "POST /carriers", "/carriers/:id/keys/*"],
+    staff_only: ["/raters/*", "POST /carriers", "PATCH /carriers/:id", "/carriers/:id/keys/*"],
     refused: [
       (script, "/* except /revisions /login /healthz"),
       (rater, "/revisions"),

@@ -50,6 +50,10 @@ pub fn add_carrier(admin: TestClient, name: Str) -> Text {
   admin.post("/carriers", json.object().put("name", name).finish()).text_at("id")
 }
 
+pub fn rename_carrier(admin: TestClient, carrier_id: Str, name: Str) -> Reply {
+  admin.patch("/carriers/{carrier_id}", json.object().put("name", name).finish())
+}
+
 pub fn claim_of(carrier_id: Str, number: Str, dollars: Int, year: Int = 2024) -> Text {
   json.object()
     .put("carrier_id", carrier_id)

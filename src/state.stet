@@ -31,7 +31,7 @@ pub fn Plan.terms(self) -> Terms {
 pub type Year = Int where 1900 <= it <= 9997
 
 // Its experience period is the three policy years that begin with `first_year`. `revision` rises
-// with each change to the employer, its payroll or its claims.
+// with each change to the employer, its payroll, its claims or the names of their carriers.
 pub data Employer { name: Name, plan_id: Text, first_year: Year, revision: Int = 1 }
 
 pub data Carrier { name: Name }
@@ -63,12 +63,16 @@ pub fn Claim.loss(self) -> Loss {
   Loss { reported_value: @reported_value, medical_only: @medical_only }
 }
 
-pub data ClaimIndexes { number: store.Index<(Text, Text)> }
+pub data ClaimIndexes {
+  number: store.Index<(Text, Text)>,
+  carrier_and_employer: store.Index<(Text, Text)>,
+}
 
 // A carrier's number names one claim, so it can't be counted twice and a revision can find it.
 pub ClaimIndexes is store.Indexes<(Text, Text), Claim> {
-  fn add_keys(edit self, _key: (Text, Text), row: Claim) {
+  fn add_keys(edit self, key: (Text, Text), row: Claim) {
     @number.add_unique((row.carrier_id, row.number.upper_ascii()))
+    @carrier_and_employer.add((row.carrier_id, key.0))
   }
 }
 
@@ -97,7 +101,7 @@ pub fn State.version_of(self, employer_id: Str) -> Version? {
   Version { employer: employer.revision, plan: plan.revision }
 }
 
-// Call this in each change to an employer's payroll or claims.
+// Call this in each change to an employer's payroll, its claims or their carriers.
 pub fn State.mark_changed(edit self, employer_id: Str) {
   is_found = @employers.update(employer_id, employer => { employer.revision += 1 })
   if not is_found { panic("a row's employer exists") }
@@ -108,6 +112,19 @@ pub fn State.save_claim(edit self, employer_id: Str, id: Str, row: Claim) {
   if @claims.get((employer_id, id)) == row { return }
   @claims.put((employer_id, id), row)
   @mark_changed(employer_id)
+}
+
+// The employers that have a claim with this carrier. It asks about each employer, since a large
+// carrier has more claims than one change has time to walk.
+fn State.employers_with(self, carrier_id: Str) -> List<Text> {
+  ids = @employers.all().keys()
+  ids.into_filtered(id => @claims.count_by(it => it.carrier_and_employer, (carrier_id, id)) > 0)
+}
+
+// A worksheet shows the name of each claim's carrier, so this changes its employers' worksheets.
+pub fn State.save_carrier(edit self, id: Str, carrier: Carrier) {
+  @carriers.put(id, carrier)
+  for employer_id in @employers_with(id) { @mark_changed(employer_id) }
 }
 
 fn revision_rose(before: State, after: State, employer_id: Str) -> Bool {
@@ -148,9 +165,15 @@ pub State is saved_state.Stored {
     kept_plans_revised = tx.keeps_rule("a change to a plan raises its revision", plans_revised)
     proved require kept_plans_revised
 
-    carriers_fixed = carriers.all_old_rows(before.carriers, _ => false)
-    kept_carriers_fixed = tx.keeps_rule("a carrier never changes", carriers_fixed)
-    proved require kept_carriers_fixed
+    carriers_revised = carriers.all_changes(before.carriers, (id, was, now) => match (was, now) {
+      (_, none) => false
+      (none, _) => true
+      else => before.employers_with(id).all(employer => revision_rose(before, after, employer))
+    })
+
+    kept_carriers_revised =
+      tx.keeps_rule("a change to a carrier raises its employers' revisions", carriers_revised)
+    proved require kept_carriers_revised
 
     // They add up to what freshness.stet relies on. The `if` leaves out the tests that break a rule
     // on purpose.
@@ -176,10 +199,10 @@ pub State is saved_state.Stored {
 
     names_free = carriers.all_new_values(
       before.carriers,
-      it => name_key(it.name),
-      key => carriers.count_by(it => it.name, key) == 1,
+      it => it.name,
+      name => carriers.count_by(it => it.name, name_key(name)) == 1,
     )
-    kept_names_free = tx.keeps_rule("a new carrier's name is its own", names_free)
+    kept_names_free = tx.keeps_rule("a carrier's new name is its own", names_free)
     proved require kept_names_free
 
     dates_in_time = claims.all_new_values(

@@ -20,8 +20,9 @@ fn sample_state() -> State {
 }
 
 // Returns the name or the message of the rule that this edit breaks.
-fn broken_by(make_edit: fn(edit State)) -> Text? {
-  before = sample_state()
+fn broken_by(make_edit: fn(edit State)) -> Text? { broken_from(sample_state(), make_edit) }
+
+fn broken_from(before: State, make_edit: fn(edit State)) -> Text? {
   var after = copy before, tx = saved_state.fake_tx("ann", Moment.epoch())
   make_edit(edit after)
   saved_state.run_rules(before, after, edit tx)
@@ -29,6 +30,7 @@ fn broken_by(make_edit: fn(edit State)) -> Text? {
 }
 
 const unrevised = "a change to an employer's figures raises its revision"
+const carrier_unrevised = "a change to a carrier raises its employers' revisions"
 
 test "a figure can't change unless its worksheet's version does" {
   expect broken_by(state => state.claims.remove(("acme", "0"))) == unrevised
@@ -47,14 +49,15 @@ test "a figure can't change unless its worksheet's version does" {
   }) == "a change to a plan raises its revision"
 
   expect broken_by(state => state.carriers.put("mutual", Carrier { name: "Other" }))
-    == "a carrier never changes"
+    == carrier_unrevised
+  expect broken_by(state => state.save_carrier("mutual", Carrier { name: "Other" })) is none
   expect broken_by(state => state.save_claim("acme", "1", claim_of("mutual", 1))) is none
 }
 
 test "no row is left pointing at nothing" {
   expect broken_by(state => state.plans.remove("plan")) == "a change to a plan raises its revision"
   expect broken_by(state => state.employers.remove("acme")) == unrevised
-  expect broken_by(state => state.carriers.remove("mutual")) == "a carrier never changes"
+  expect broken_by(state => state.carriers.remove("mutual")) == carrier_unrevised
   expect broken_by(state => state.payroll.insert(("unknown", 2023, "0"), exposure)) == unrevised
   expect broken_by(state => state.claims.insert(("unknown", "1"), claim_of("mutual", 1)))
     == unrevised
@@ -65,10 +68,25 @@ test "no row is left pointing at nothing" {
   }) == "an employer's plan exists"
 }
 
+const name_taken = "a carrier's new name is its own"
+
 test "a new carrier can't have another's name" {
   expect broken_by(state => state.carriers.insert("new", Carrier { name: "Mutual Inc." })) is none
   expect broken_by(state => state.carriers.insert("new", Carrier { name: " mUTUAL " }))
-    == "a new carrier's name is its own"
+    == name_taken
+}
+
+test "a carrier can't be renamed to another's name, even one that they already share" {
+  var before = sample_state()
+  before.carriers.insert("harbor", Carrier { name: "Harbor" })
+  before.carriers.insert("twin", Carrier { name: "Mutual" })
+  for (name, broken) in [
+    ("Mutual West", none),
+    ("HARBOR", some(name_taken)),
+    ("MUTUAL", some(name_taken)),
+  ] {
+    expect broken_from(before, state => state.save_carrier("twin", Carrier { name })) == broken
+  }
 }
 
 fn limit_losses(edit state: State, limit: Money) {

@@ -1,7 +1,10 @@
 import csv
 import json
 import server/scenarios { day, wait }
-import ./scenes { add_employer, add_plan, claim_of, Office, open_office, payroll_of, with_server }
+import ./scenes {
+  add_carrier, add_employer, add_plan, claim_of, Office, open_office, payroll_of, rename_carrier,
+  with_server,
+}
 
 with scenarios
 
@@ -160,6 +163,36 @@ test "a new date alone refreshes the worksheet, and leaves the mod" {
     }
 
     live.close()
+  })
+}
+
+test "a carrier's new name shows in its employers' worksheets, and changes no claim or mod" {
+  with_server(() => {
+    office = open_office()
+    Office { admin, plan_id, carrier_id, acme } = office
+    _ = office.enter_sample()
+    bolt = add_employer(admin, "Bolt", plan_id)
+    harbor = add_carrier(admin, "Harbor")
+    expect admin.post("{bolt}/claims", claim_of(harbor, "B-1", 9_000)).status() == 201
+    (first, bolt_sheet) = (office.worksheet(), admin.get("{bolt}/worksheet").body)
+    claims = admin.get("{acme}/claims").body
+    live = admin.stream("{acme}/worksheet/changes")
+    expect live.read_for(2s).size == 1
+
+    expect rename_carrier(admin, carrier_id, "Mutual").status() == 200
+    expect rename_carrier(admin, carrier_id, "Harbor").status() == 409
+    expect live.read_for(2s).is_empty() and office.worksheet().body == first.body
+
+    expect rename_carrier(admin, carrier_id, "Summit").status() == 200
+    expect live.read_for(2s).size == 1
+    live.close()
+    sheet = office.worksheet()
+    expect sheet.json_at("claims") == first.json_at("claims").replace("Mutual", "Summit")
+    expect sheet.json_at("totals") == first.json_at("totals") and sheet.text_at("mod") == "1.05"
+    expect sheet.int_at("version.employer") > first.int_at("version.employer")
+    expect admin.get("{acme}/worksheet.csv").body.count(",Summit,") == 3
+    expect admin.get("{acme}/claims").body == claims
+    expect admin.get("{bolt}/worksheet").body == bolt_sheet
   })
 }
 
