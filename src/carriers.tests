@@ -171,3 +171,51 @@ test "when two carriers are renamed to one name at once, one of them gets it" {
       == if statuses[0] == 200 { ["Summit", "Harbor"] } else { ["Mutual", "Summit"] }
   })
 }
+
+test "when a carrier is renamed as another is added under that name, one of them gets it" {
+  with_server(() => {
+    Office { admin, carrier_id, .. } = scenes.open_office()
+    statuses = simulate(only: [], () => tasks.map_index(2, task => match task {
+      0 => rename_carrier(admin, carrier_id, "Summit").status()
+      else => add(admin, "SUMMIT").status()
+    }))
+
+    expect (statuses, names(admin))
+      == if statuses[0] == 200 {
+        ([200, 409], ["Summit"])
+      } else {
+        ([409, 201], ["Mutual", "SUMMIT"])
+      }
+  })
+}
+
+test "whatever fails or overlaps, an acknowledged rename is kept and the worksheet shows it" {
+  with_server(() => {
+    office = scenes.open_office()
+    Office { admin, carrier_id, .. } = office
+    _ = office.add_claim("WC-1", 100)
+    script = office.script()
+    _ = office.worksheet()
+
+    // Each reads the worksheet after its own change, so one may fill the cache during the other's.
+    saved = simulate(() => tasks.map_index(2, task => {
+      (reply, field, value) = match task {
+        0 => (rename_carrier(admin, carrier_id, "Summit"), "carrier", "Summit")
+        else => (scenes.revise(script, "WC-1", 200), "reported_value", "200.00")
+      }
+
+      sheet = office.worksheet()
+      is_saved = reply.end is :status(200)
+      if is_saved and sheet.end is :status(200) {
+        expect sheet.text_at("claims.0.{field}") == value
+      }
+
+      is_saved
+    }))
+
+    sheet = office.worksheet()
+    expect names(admin) == [sheet.text_at("claims.0.carrier")]
+    if saved[0] { expect names(admin) == ["Summit"] }
+    if saved[1] { expect sheet.text_at("claims.0.reported_value") == "200.00" }
+  })
+}

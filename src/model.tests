@@ -18,6 +18,9 @@ type Thousands = Int where 0 <= it <= 9_000
 type Share = Int where 0 <= it <= 10_000   // in ten-thousandths
 type Maximum = Int where 100 <= it <= 150  // in hundredths
 
+type Spelling = Int where 0 <= it <= 3  // in `carrier_names`
+const carrier_names: [Str] = ["Carrier A", "Carrier B", "Carrier C", "CARRIER A"]
+
 type Month = Int where 10 <= it <= 12  // A claim is valued on its first day, in 2026.
 
 type Edit =
@@ -42,6 +45,7 @@ type Edit =
   | set_limit(plan: Which, limit: Cents?)
   | set_share(plan: Which, share: Share?)
   | set_maximums(plan: Which, first: Maximum?, second: Maximum?)
+  | rename(carrier: Which, name: Spelling)
   | crash
 
 type Edits = List<Edit> where it.size <= 12
@@ -70,6 +74,7 @@ data Model {
   settings: List<ModelPlan> = [ModelPlan {}, ModelPlan {}],
   plans: List<Int> = [0, 0],
   first_years: List<Int> = [2023, 2023],
+  names: List<Text> = ["Carrier A", "Carrier B"],
   payroll: List<ModelRow> = [],
   claims: List<ModelClaim> = [],
 }
@@ -85,7 +90,7 @@ data Server {
 fn set_up() -> Server {
   rater = log_in("admin")
   plan_ids: List<Text> = [add_plan(rater), add_plan(rater)]
-  carrier_ids: List<Text> = [add_carrier(rater, "Carrier 0"), add_carrier(rater, "Carrier 1")]
+  carrier_ids: List<Text> = [add_carrier(rater, "Carrier A"), add_carrier(rater, "Carrier B")]
   Server {
     rater,
     plan_ids,
@@ -246,6 +251,13 @@ fn Model.apply(edit self, server: Server, change: Edit) {
       expect rater.patch("/plans/{plan_ids[plan]}", bands).status() == 200
       @settings[plan].maximums = [first, second]
     }
+    :rename(carrier, spelling) => {
+      name = carrier_names[spelling]
+      is_free = not name.equals_no_case_ascii(@names[1 - carrier])
+      expect scenes.rename_carrier(rater, carrier_ids[carrier], name).status()
+        == if is_free { 200 } else { 409 }
+      if is_free { @names[carrier] = name }
+    }
     :crash => {
       kill()
       start([])
@@ -260,15 +272,18 @@ data Figures {
   first_year: Int,
   payroll: List<ModelRow>,
   claims: List<ModelClaim>,
+  carrier_names: Map<Int, Text>,  // of those claims alone
 }
 
 fn Model.figures_of(self, employer: Int) -> Figures {
+  claims = @claims.filter(it => it.employer == employer)
   Figures {
     plan: @plans[employer],
     settings: @settings[@plans[employer]],
     first_year: @first_years[employer],
     payroll: @payroll.filter(it => it.employer == employer),
-    claims: @claims.filter(it => it.employer == employer),
+    carrier_names: Map.of(claims, it => (it.carrier, @names[it.carrier])),
+    claims,
   }
 }
 
@@ -321,7 +336,9 @@ fn Figures.expect_in(self, sheet: Reply, file: Reply) {
       cents => in_dollars(cents)
     )
     date = date_in(row.month) else ""
-    reported = "{row.year},WC-{row.number},{parts.join(",")},Carrier {row.carrier},{date}"
+    carrier = @carrier_names.get(row.carrier) else panic("each claim's carrier is listed")
+    expect sheet.text_at("claims.{at}.carrier") == carrier
+    reported = "{row.year},WC-{row.number},{parts.join(",")},{carrier},{date}"
     (primary, excess) = @settings.counted(row)
     expect sheet.json_at("claims.{at}.medical_only") == "{row.medical_only}"
     expect sheet.text_at("claims.{at}.counted_primary") == in_full(primary)
@@ -445,5 +462,23 @@ test "each edit of a limit, a share, a maximum or a mark agrees with the model" 
     :set_share(0, none),
     :set_maximums(1, 100, 100),
     :switch_plan(0, 1),
+  ])
+}
+
+test "each kind of rename agrees with the model" {
+  check_against_model([
+    :rename(0, 0),
+    :rename(0, 1),
+    :rename(1, 3),
+    :rename(0, 3),
+    :add_claim(1, 0, 1, 2026, 1, none),
+    :rename(0, 2),
+    :rename(1, 0),
+    :crash,
+    :correct_claim(0, 1, 1, 2025),
+    :rename(0, 1),
+    :remove_claim(1),
+    :rename(0, 2),
+    :rename(1, 1),
   ])
 }
