@@ -140,6 +140,10 @@ try:
 
     timed("12 revisions, each read back", lambda: in_parallel(revise_and_read, list(claims)[:12], threads=4))
 
+    renamed = "𝄢" * 200
+    timed("renaming its carrier", lambda: call(admin, "PATCH", f"/carriers/{carrier_id}", {"name": renamed}))
+    assert {line["carrier"] for line in call(admin, "GET", f"{path}/worksheet")["claims"]} == {renamed}
+
     server.kill()
     server.wait()
     server = timed("a restart", start)

@@ -80,6 +80,23 @@ with server(ADMIN):
     lines = call(admin, "GET", f"{acme}/worksheet")["claims"]
     assert [(line["reported_value"], line["valued_on"]) for line in lines] == [("1000.00", None), ("2000.00", None)]
 
+# Renaming tells the two carriers apart, and each keeps its own key and claim.
+with server(ADMIN):
+    first, second, _ = ["/carriers/" + row["id"] for row in call(admin, "GET", "/carriers")["items"]]
+    sheet = call(admin, "GET", f"{acme}/worksheet")
+    call(admin, "PATCH", second, {"name": "Mutual"})
+    assert call(admin, "PATCH", second, {"name": "MUTUAL"}, 409)["error"] == "name_taken"
+    assert call(admin, "GET", f"{acme}/worksheet") == sheet
+    call(admin, "PATCH", second, {"name": "Mutual West"})
+    call(admin, "POST", "/carriers", {"name": "Mutual"}, 409)
+    call(admin, "PATCH", first, {"name": "MUTUAL"})
+    assert call(admin, "GET", f"{acme}/worksheet")["mod"] == sheet["mod"]
+
+    call(KEYS[1], "POST", "/revisions", {"number": "WC-1", "reported_value": 2500})
+    lines = call(admin, "GET", f"{acme}/worksheet")["claims"]
+    assert [(line["carrier"], line["reported_value"]) for line in lines] == [
+        ("MUTUAL", "1000.00"), ("Mutual West", "2500.00")]
+
 # The admin whom that release added can be replaced, and the first settings don't bring them back.
 with server(CHIEF, ADMIN_ROLE="2"):
     chief = call(None, "POST", "/login", CHIEF)["token"]
