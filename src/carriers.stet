@@ -8,7 +8,7 @@ import server/http { Created, Reply, Request, Response, SignedIn, Staff }
 import server/members
 import server/verbs { Verbs }
 import ./paging { Page, Wanted }
-import ./state { Carrier, database, Name, name_key, State }
+import ./state { Carrier, database, Employer, Name, name_key, State }
 
 pub fn add_routes(edit router: http.Router<Text>) {
   router.write("POST /carriers", create)
@@ -24,7 +24,23 @@ data CarrierReply is Json { id: Text, name: Text }
 
 // Refuses a name that any carrier but this one has.
 fn check_name(state: State, id: Str, name: Name) {
-  if state.carriers.all_with_key(it => it.name, name_key(name)).keys().any(other => other != id) {
+  claim fails == is_taken(state, id, name)
+  claim if succeeds {
+    state.carriers.count_by(it => it.name, name_key(name))
+      == if state.carriers.row(id) is some(own) and name_key(own.name) == name_key(name) {
+        1
+      } else {
+        0
+      }
+  }
+
+  holders = state.carriers.all_with_key(it => it.name, name_key(name)).keys()
+  prove if holders.size > 1 { holders[0] != holders[1] }
+  prove if holders.size > 0 {
+    state.carriers.row(holders[0]) is some(first) and name_key(first.name) == name_key(name)
+  }
+
+  if holders.any(holder => holder != id) {
     fail error.conflict("there's already a carrier with that name", code: "name_taken")
   }
 }
@@ -62,11 +78,40 @@ fn change(
   })
 }
 
+// Keep the whole change in here, since this is what the claims cover.
 fn rename(edit state: State, id: Str, name: Name) {
+  // It's refused just when the name is new to this carrier, and another has it.
+  claim fails == ((old state).carriers.row(id)?.name != name and is_taken(old state, id, name))
+  claim if succeeds { state.carriers.row(id)?.name == name }
+  claim if fails or (old state).carriers.row(id)?.name == name { identical(state, old state) }
+
+  // Nothing else changes, but for employers' revision numbers.
+  claim every other: Text {
+    other == id or state.carriers.row(other) == (old state).carriers.row(other)
+  }
+
+  claim identical(state.plans, old state.plans)
+    and identical(state.payroll, old state.payroll)
+    and identical(state.claims, old state.claims)
+  claim every employer_id: Text {
+    match ((old state).employers.row(employer_id), state.employers.row(employer_id)) {
+      (some(was), some(after)) => after == Employer { ..was, revision: after.revision }
+      (was, after) => was == after
+    }
+  }
+
   // This comes before the check, since older data may have another carrier with the same name.
   if state.carriers.get(id)?.name == name { return }
   check_name(state, id, name)
   state.save_carrier(id, Carrier { name })
+}
+
+spec fn is_taken(state: State, id: Str, name: Name) -> Bool {
+  any other: Text {
+    other != id
+      and state.carriers.row(other) is some(carrier)
+      and name_key(carrier.name) == name_key(name)
+  }
 }
 
 // It needs the admin's password, so that a stolen session can't make a key.

@@ -29,10 +29,21 @@ pub spec fn follows(later: State, earlier: State) -> Bool {
   }
 
   carriers_stay = every id: Text {
-    if earlier.carriers.row(id) is some(was) { later.carriers.row(id) == was }
+    if earlier.carriers.row(id) is not none { later.carriers.row(id) is not none }
   }
 
-  employers_follow and payroll_follows and claims_follow and plans_follow and carriers_stay
+  carriers_follow = every key: (Text, Text) {
+    if earlier.claims.row(key) is some(row) and earlier.carriers.row(row.carrier_id) is some(was) {
+      later.carriers.row(row.carrier_id) == was or is_revised(later, earlier, key.0)
+    }
+  }
+
+  employers_follow
+    and payroll_follows
+    and claims_follow
+    and plans_follow
+    and carriers_stay
+    and carriers_follow
 }
 
 // Whether the employer is new, or has a higher revision.

@@ -117,14 +117,39 @@ pub fn State.save_claim(edit self, employer_id: Str, id: Str, row: Claim) {
 // The employers that have a claim with this carrier. It asks about each employer, since a large
 // carrier has more claims than one change has time to walk.
 fn State.employers_with(self, carrier_id: Str) -> List<Text> {
+  claim every id in result { @employers.row(id) is not none }
+  claim every key: (Text, Text) {
+    if @claims.row(key)?.carrier_id == carrier_id and @employers.row(key.0) is not none {
+      result.has(key.0)
+    }
+  }
+
   ids = @employers.all().keys()
   ids.into_filtered(id => @claims.count_by(it => it.carrier_and_employer, (carrier_id, id)) > 0)
 }
 
 // A worksheet shows the name of each claim's carrier, so this changes its employers' worksheets.
 pub fn State.save_carrier(edit self, id: Str, carrier: Carrier) {
+  employer_ids = @employers_with(id)
   @carriers.put(id, carrier)
-  for employer_id in @employers_with(id) { @mark_changed(employer_id) }
+  spec before = @employers
+  for done, employer_id in employer_ids {
+    invariant every other: Text {
+      match (before.row(other), @employers.row(other)) {
+        (some(was), some(now)) => was.revision <= now.revision
+          and now == Employer { ..was, revision: now.revision }
+        (was, now) => was == now
+      }
+    }
+
+    invariant every i in 0..done {
+      before.row(employer_ids[i]) is some(was)
+        and @employers.row(employer_ids[i]) is some(now)
+        and was.revision < now.revision
+    }
+
+    @mark_changed(employer_id)
+  }
 }
 
 fn revision_rose(before: State, after: State, employer_id: Str) -> Bool {
