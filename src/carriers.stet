@@ -1,5 +1,7 @@
 // The routes for carriers and their scripts' API keys. A key outlasts the account that made it, so
 // only the admin manages them.
+part proofs/carriers
+
 import error
 import json { Json }
 import server/account
@@ -7,8 +9,12 @@ import server/api_keys
 import server/http { Created, Reply, Request, Response, SignedIn, Staff }
 import server/members
 import server/verbs { Verbs }
+import ./audit
+import ./figures { value_of }
+import ./freshness
 import ./paging { Page, Wanted }
 import ./state { Carrier, database, Employer, Name, name_key, State }
+import ./worksheet { compute, Worksheet }
 
 pub fn add_routes(edit router: http.Router<Text>) {
   router.write("POST /carriers", create)

@@ -1,7 +1,7 @@
 // Two States that have the same rows for an employer list them, and count them, alike.
 part of freshness
 
-proof fn same_payroll(a: State, b: State, employer_id: Str, first_year: Year) {
+pub proof fn same_payroll(a: State, b: State, employer_id: Str, first_year: Year) {
   require has_same_rows(a, b, employer_id)
   claim payroll_of(a, employer_id, first_year) == payroll_of(b, employer_id, first_year)
 
@@ -12,7 +12,7 @@ proof fn same_payroll(a: State, b: State, employer_id: Str, first_year: Year) {
   )
 }
 
-proof fn same_claims(a: State, b: State, employer_id: Str, first_year: Year) {
+pub proof fn same_claims(a: State, b: State, employer_id: Str, first_year: Year) {
   require has_same_rows(a, b, employer_id)
   claim claims_of(a, employer_id, first_year) == claims_of(b, employer_id, first_year)
 
@@ -37,7 +37,7 @@ fn same_counts(a: State, b: State, employer_id: Str) {
   proof same_members_sorted(claims_in_a, claims_in_b, (x, y) => x.0 < y.0)
 }
 
-spec fn has_same_rows(a: State, b: State, employer_id: Str) -> Bool {
+pub spec fn has_same_rows(a: State, b: State, employer_id: Str) -> Bool {
   (every key: (Text, Int, Text) {
     if key.0 == employer_id { a.payroll.row(key) == b.payroll.row(key) }
   })
