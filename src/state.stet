@@ -125,7 +125,19 @@ fn State.employers_with(self, carrier_id: Str) -> List<Text> {
   }
 
   ids = @employers.all().keys()
-  ids.into_filtered(id => @claims.count_by(it => it.carrier_and_employer, (carrier_id, id)) > 0)
+  prove every id: Text {
+    if @employers.row(id) is not none { ids.has(id) }
+  }
+
+  ids.into_filtered(id => @has_claim_with(id, carrier_id))
+}
+
+fn State.has_claim_with(self, employer_id: Str, carrier_id: Str) -> Bool {
+  claim every claim_id: Text {
+    if @claims.row((employer_id, claim_id))?.carrier_id == carrier_id { result }
+  }
+
+  @claims.count_by(it => it.carrier_and_employer, (carrier_id, employer_id)) > 0
 }
 
 // A worksheet shows the name of each claim's carrier, so this changes its employers' worksheets.
