@@ -23,7 +23,6 @@ pub fn rename_keeps_the_mod(
   proof freshness.same_payroll(earlier, state, employer_id, employer.first_year)
   proof freshness.same_claims(earlier, state, employer_id, employer.first_year)
   prove before.totals == after.totals
-  prove before.max_mod == after.max_mod by { cases before.max_mod is none }
   proof same_totals_same_mod(before, after)
   proof_only(is_same_mod(before.mod, after.mod))
 }
