@@ -19,10 +19,12 @@ import ./worksheet { compute, Worksheet }
 pub fn add_routes(edit router: http.Router<Text>) {
   router.write("POST /carriers", create)
   router.read("GET /carriers", list)
-  router.write("PATCH /carriers/:id", change)
   router.read("GET /carriers/:id/keys", list_keys)
   router.write("DELETE /carriers/:id/keys/:key_id", revoke_key)
   router.with(members.slow, group => group.write("POST /carriers/:id/keys", create_key))
+
+  // A rename saves each of the carrier's employers, and the usual limit allows only some 150,000.
+  router.with(http.Options { cpu: 5s }, group => group.write("PATCH /carriers/:id", change))
 }
 
 data CarrierFields is Json { name: Name }
