@@ -67,7 +67,7 @@ api $ACME/worksheet | field mod    # 0.99
 | Rater | `GET /employers/:id/worksheet`, `…/worksheet.csv` | The worksheet |
 | Rater | `GET /employers/:id/worksheet/changes` | Server-sent events: read the worksheet again at each `changed` |
 | Rater | `GET /carriers` | Lists them |
-| Admin | `POST /carriers` | `name` |
+| Admin | `POST /carriers`; `PATCH /carriers/:id` | `name` |
 | Admin | `GET`, `POST /carriers/:id/keys`; `DELETE …/keys/:key_id` | `label`, the admin's `password` |
 | Admin | `GET`, `POST /raters`; `DELETE /raters/:id` | `name`, `password` |
 | Carrier's key | `POST /revisions` | `number`, `reported_value`, optional `valued_on` and `medical_only` |
@@ -83,9 +83,14 @@ Three things guard against a wrong mod:
   date is always accepted, so a script should send the date.
 - A worksheet's `years_without_payroll` names the years of its period that have no payroll. The mod
   is still given, so check those before you rely on it.
-- A carrier can't be added under another's name, ignoring the case of ASCII letters and spaces at
-  either end. Any other spelling, such as "Mutual Inc." or "Mutual" with a tab after it, counts as
-  another carrier, and a claim that's entered under both counts twice.
+- A carrier can't be added under another's name, or renamed to it, ignoring the case of ASCII letters
+  and spaces at either end. Any other spelling, such as "Mutual Inc." or "Mutual" with a tab after it,
+  counts as another carrier, and a claim that's entered under both counts twice.
+
+To correct a carrier's name, an admin sends `PATCH /carriers/:id`. The carrier keeps its `id`, its
+keys and its claims, so its scripts need no change, and its employers' worksheets refresh with the new
+name. A rename never merges two carriers. Other writes wait for it, about 0.3 s if the carrier has
+claims with 50,000 employers.
 
 An earlier release won't start on data that has a field that it doesn't know, such as a loss limit or
 a claim's date, so keep a backup if you may need to go back.
@@ -155,9 +160,19 @@ Those cover the change itself. Telling the carrier from its key, keeping a key a
 route, each refusal's status and message, and that an acknowledged revision survives a crash, are
 only tested.
 
+**Proved about renames** (src/carriers.stet, src/proofs/carriers.stet):
+- A rename is refused just when the name is new to that carrier and another has it. Otherwise the
+  carrier then has that name.
+- One that's refused, or that sends the name as it is, changes nothing.
+- It changes no mod, and nothing in any plan, employer, payroll row, claim or other carrier, apart
+  from employers' revision numbers.
+
+Those too cover the change itself. Reading the request, the reply and its status, that the carrier's
+keys still work, and that other employers' worksheets are kept, are only tested.
+
 **Proved for every route:** an employer's plan and a claim's carrier exist, no claim is given a date
 after tomorrow, no plan is saved with a loss limit below its split point, and no carrier is added
-under another's name. Which names count as the same is only tested.
+under another's name or renamed to it. Which names count as the same is only tested.
 
 Every proof about saved data assumes that the library's store works as it says.
 
@@ -165,8 +180,8 @@ Every proof about saved data assumes that the library's store works as it says.
 claim's number is unique, and the limits on rows.
 
 **Only tested,** besides what's named above: that a rater's edit saves what was sent, who may use
-each route, removing an admin, live events, and revisions that overlap with readers, other edits,
-crashes and disk faults. src/model.tests compares the JSON, the CSV and the events with a plain model
-after generated edits. test/largest.py runs the largest employer through the built server, and
-compares its worksheet with one worked out in fractions. test/upgrade.py starts it on data that
-earlier releases saved, and expects the same mods.
+each route, removing an admin, live events, and revisions and renames that overlap with readers,
+other edits, crashes and disk faults. src/model.tests compares the JSON, the CSV and the events with
+a plain model after generated edits. test/largest.py runs the largest employer through the built
+server, and compares its worksheet with one worked out in fractions. test/upgrade.py starts it on
+data that earlier releases saved, and expects the same mods.
