@@ -112,16 +112,16 @@ to 100, and is 1 if unset. Go up one at a time, since nobody can remove an admin
 
 ## What's checked
 
-**Proved of every worksheet that's computed,** reading its figures from their text (src/audit.stet):
+**Proved of every worksheet that's computed,** for its figures as they're shown (src/audit.stet):
 - It has one line for each of the employer's payroll rows and claims in its three years, with the
-  saved figures, dates and medical-only marks, and no other lines. It counts the rest as outside the
+  saved figures, dates and medical-only marks, and no other lines. It says how many are outside the
   period. It shows the plan's loss limit and share, if they're set.
-- It names exactly the years of its period that have no row with payroll above 0, rising.
+- It names exactly the years of its period that have no row with payroll above 0, in order.
 - A claim's primary and excess parts are never negative and add up to its reported value. The
   primary part never exceeds the split point of the employer's plan, and there's no excess until it
   reaches it.
-- A claim's counted parts are exactly those of the three steps above. They're never negative, never
-  exceed its primary and excess parts, and together never exceed the loss limit.
+- A claim's counted parts are exactly what the three steps at the top give. They're never negative,
+  never exceed its primary and excess parts, and together never exceed the loss limit.
 - A payroll line's expected losses and their parts are exact, and each total is the exact sum of the
   lines that are shown.
 - The band is the plan's for those expected losses. The mod before the maximum is the formula above,
@@ -139,49 +139,58 @@ worksheet, in time and in memory, is only tested, and so are the JSON's field na
 - An employer with no claims never gets more than 1.00.
 
 **Proved about stale worksheets** (src/freshness.stet, src/worksheets.stet):
-- However many changes lie between two moments, if an employer's `version` is the same at both, so
-  is its worksheet, apart from `computed_at`. That holds for every route, including later ones.
-- A request for the JSON or the CSV reads the saved data once, and asks the cache for that employer
-  and that version. If there's no entry, it computes one from the same data.
+- Any change that alters a worksheet gives it a new `version`. That holds for every route, including
+  ones that are added later.
+- A request for the JSON or the CSV looks in the cache under the employer's current `version`. If
+  nothing is there, it computes the worksheet from the data that has that version.
 
-That the cache returns only what was put under that key, and that a read sees every change that has
-been acknowledged, are up to the library, and only tested here.
+So nobody who asks after a revision is saved gets a worksheet from before it, as long as the cache
+returns what was put in it, and a read sees every saved change. Those two are up to the library, and
+only tested here. That the CSV is made from the worksheet that was found is only tested too.
 
-**Proved about revisions:**
-- A revision is accepted if the carrier has a claim with that number, and any date that it has is
-  neither before the claim's nor after tomorrow. That claim then has the new value, and any new date
-  or medical-only mark. Nothing else changes in any plan, employer, payroll row, carrier or claim,
-  apart from its employer's revision number.
-- Any other revision is refused, and changes nothing. None clears a claim's date or moves it back.
-- Its reply or refusal depends on no stored data but that carrier's own claims. This says nothing of
-  timing.
+Restoring a backup takes versions back, and they're then used again for other figures. So reload any
+open worksheets after a restore.
 
-Those cover the change itself. Telling the carrier from its key, keeping a key away from every other
-route, each refusal's status and message, and that an acknowledged revision survives a crash, are
-only tested.
+**Proved about carriers' revisions** (src/revisions.stet):
+- A revision is accepted if the carrier has a claim with that number, and the revision's date, if it
+  has one, is neither before the claim's nor after tomorrow. That claim then has the new value, and
+  any new date or medical-only mark.
+- Nothing else changes in any plan, employer, payroll row, carrier or claim, apart from that
+  employer's `version`.
+- Any other revision is refused, and changes nothing.
+- No revision clears a claim's date or moves it back.
+- The reply or refusal tells a carrier nothing about any data but its own claims. How long it takes
+  isn't covered.
 
 **Proved about renames** (src/carriers.stet, src/proofs/carriers.stet):
-- A rename is refused just when the name is new to that carrier and another has it. Otherwise the
-  carrier then has that name.
-- One that's refused, or that sends the name as it is, changes nothing.
-- It changes no mod, and nothing in any plan, employer, payroll row, claim or other carrier, apart
-  from employers' revision numbers.
+- A carrier is refused a new name if another carrier has it. Otherwise it then has that name.
+- A rename that's refused, or that sends the name as it is, changes nothing.
+- A rename changes no mod, and nothing in any plan, employer, payroll row, claim or other carrier,
+  apart from employers' `version`s.
 
-Those too cover the change itself. Reading the request, the reply and its status, that the carrier's
-keys still work, and that other employers' worksheets are kept, are only tested.
+The proofs about revisions and renames cover the change itself, and not the request around it.
+Reading the request, finding the carrier from its key, each refusal's status and message, and a
+rename's reply are only tested. So is that a rename leaves the carrier's keys working, and other
+employers' worksheets in the cache. The server can also refuse a good request that's over its limits,
+such as a rename that takes more than 5 s of CPU, or rewrites more than 64 MiB of employers.
 
-**Proved for every route:** an employer's plan and a claim's carrier exist, no claim is given a date
-after tomorrow, no plan is saved with a loss limit below its split point, and no carrier is added
-under another's name or renamed to it. Which names count as the same is only tested.
+**Proved for every route** (src/state.stet):
+- An employer's plan and a claim's carrier exist.
+- No claim is given a date after tomorrow.
+- No plan is saved with a loss limit below its split point.
+- No carrier is added under another's name, or renamed to it.
 
-Every proof about saved data assumes that the library's store works as it says.
+Which names count as the same, here and in a rename, is only tested. Every proof about saved data
+assumes that the library's store works as it says.
 
-**Checked at run time:** the range of each figure as it comes in, and on every change, that a
-claim's number is unique, and the limits on rows.
+**Checked at run time:** the range of each figure as it comes in. Every change is also checked for a
+claim number that its carrier already has, and for too many payroll rows or claims.
 
 **Only tested,** besides what's named above: that a rater's edit saves what was sent, who may use
-each route, removing an admin, live events, and revisions and renames that overlap with readers,
-other edits, crashes and disk faults. src/model.tests compares the JSON, the CSV and the events with
-a plain model after generated edits. test/largest.py runs the largest employer through the built
-server, and compares its worksheet with one worked out in fractions. test/upgrade.py starts it on
-data that earlier releases saved, and expects the same mods.
+each route, removing an admin, live events, that an acknowledged revision survives a crash, and
+revisions and renames that overlap with readers, other edits, crashes and disk faults.
+
+src/model.tests compares the JSON, the CSV and the events with a plain model after generated edits.
+test/largest.py runs the largest employer through the built server, and compares its worksheet with
+one worked out in fractions. test/upgrade.py starts the server on data that earlier releases saved,
+and expects the same mods.
