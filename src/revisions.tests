@@ -92,6 +92,74 @@ test "a rater's date holds back an earlier revision, until the rater moves it ba
   })
 }
 
+test "a resent report doesn't undo a rater's correction" {
+  with_server(() => {
+    office = open_office()
+    path = office.enter_one_claim()
+    (admin, script) = (office.admin, office.script())
+    expect revise_on(script, "WC-1", 65_000, "2026-10-31").status() == 200
+    expect admin.patch(path, `{"reported_value":265000}`).status() == 200
+
+    live = admin.stream("{office.acme}/worksheet/changes")
+    expect live.read_for(2s).size == 1
+    resent = revise_on(script, "WC-1", 65_000, "2026-10-31")
+    expect resent.status() == 409 and resent.text_at("error") == "outdated"
+    expect resent.text_at("message").contains("2026-10-31")
+    expect live.read_for(2s).is_empty()
+    live.close()
+    expect office.worksheet().text_at("mod") == "1.06"
+
+    kill()
+    start([])
+    expect revise_on(script, "WC-1", 65_000, "2026-10-31").body == resent.body
+    expect revise_on(script, "WC-1", 165_000, "2026-11-30").status() == 200
+    expect office.worksheet().text_at("mod") == "0.96"
+    expect revise_on(script, "WC-1", 115_000, "2026-11-30").status() == 200
+    expect office.worksheet().text_at("mod") == "0.91"
+  })
+}
+
+test "a report is refused once its value or mark is changed, until the claim's date changes" {
+  with_server(() => {
+    office = open_office()
+    path = office.enter_one_claim()
+    (admin, script) = (office.admin, office.script())
+    report = `{"number":"WC-1","reported_value":65000,"valued_on":"2026-10-31"}`
+    expect script.post("/revisions", report).status() == 200
+    expect scenes.revise(script, "WC-1", 65_000).status() == 200
+    expect admin.patch(path, `{"year":2025}`).status() == 200
+    expect script.post("/revisions", report).status() == 200
+
+    expect scenes.revise(script, "WC-1", 265_000).status() == 200
+    expect script.post("/revisions", report).status() == 409
+    expect office.worksheet().text_at("mod") == "1.06"
+
+    expect admin.patch(path, `{"valued_on":"2026-09-30"}`).status() == 200
+    expect script.post("/revisions", report).status() == 200
+    expect office.worksheet().text_at("mod") == "0.86"
+
+    expect admin.patch(path, `{"medical_only":true,"valued_on":"2026-10-31"}`).status() == 200
+    expect script.post("/revisions", report).status() == 409
+    expect office.worksheet().json_at("claims.0.medical_only") == "true"
+  })
+}
+
+test "a rater's correction stands when it overlaps with a resent report" {
+  with_server(() => {
+    office = open_office()
+    path = office.enter_one_claim()
+    script = office.script()
+    expect revise_on(script, "WC-1", 65_000, "2026-10-31").status() == 200
+    statuses = simulate(only: [], () => tasks.map_index(2, task => match task {
+      0 => office.admin.patch(path, `{"reported_value":265000}`).status()
+      else => revise_on(script, "WC-1", 65_000, "2026-10-31").status()
+    }))
+
+    expect statuses[0] == 200 and statuses[1] is 200 | 409
+    expect office.worksheet().text_at("mod") == "1.06"
+  })
+}
+
 test "when dated revisions overlap, the latest date wins" {
   with_server(() => {
     office = open_office()
