@@ -16,7 +16,7 @@ pub fn add_routes(edit router: http.Router<Text>) {
   router.write("DELETE /employers/:id/claims/:claim_id", remove)
 }
 
-data ClaimFields is Json {
+pub data ClaimFields is Json {
   carrier_id: Text,
   number: ClaimNumber,
   year: Year,
@@ -25,7 +25,7 @@ data ClaimFields is Json {
   medical_only: Bool?,  // Null means false.
 }
 
-data ClaimReply {
+pub data ClaimReply {
   id: Text,
   carrier_id: Text,
   number: Text,
@@ -42,7 +42,7 @@ fn reply(id: Str, row: Claim) -> ClaimReply {
   ClaimReply { id, carrier_id, number, year, reported_value, valued_on, medical_only }
 }
 
-fn save(
+pub fn save(
   edit state: State,
   employer_id: Str,
   id: Str,

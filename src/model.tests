@@ -35,10 +35,12 @@ type Edit =
     month: Month?,
   )
   | correct_claim(at: Which, carrier: Which, number: Which, year: Year)
+  | revalue_claim(at: Which, value: Cents)
   | date_claim(at: Which, month: Month?)
   | mark_claim(at: Which, medical_only: Bool?)
   | remove_claim(at: Which)
   | revise(carrier: Which, number: Which, value: Cents, month: Month?, medical_only: Bool?)
+  | resend(at: Which, value: Cents)  // a revision with the date that the claim has
   | move_period(employer: Which, first_year: Year)
   | switch_plan(employer: Which, plan: Which)
   | move_split(plan: Which, split_point: Cents)
@@ -77,6 +79,7 @@ data Model {
   names: List<Text> = ["Carrier A", "Carrier B"],
   payroll: List<ModelRow> = [],
   claims: List<ModelClaim> = [],
+  corrected: Set<Text> = Set(),  // the ids of claims that refuse a revision with their own date
 }
 
 data Server {
@@ -185,6 +188,11 @@ fn Model.apply(edit self, server: Server, change: Edit) {
         @claims[at] = ModelClaim { ..@claims[at], carrier, number, year }
       }
     }
+    :revalue_claim(at, cents) => if at < @claims.size {
+      path = "{employer_paths[@claims[at].employer]}/claims/{@claims[at].id}"
+      expect rater.patch(path, "\{\"reported_value\":{in_dollars(cents)}}").status() == 200
+      @claims[at].cents = cents
+    }
     :date_claim(at, month) => if at < @claims.size {
       path = "{employer_paths[@claims[at].employer]}/claims/{@claims[at].id}"
       expect rater.patch(path, "\{\"valued_on\":{date_json(month)}}").status() == 200
@@ -210,6 +218,12 @@ fn Model.apply(edit self, server: Server, change: Edit) {
       match @find_claim(carrier, number) {
         none => { expect status == 404 }
         some(at) if (month else 12) < (@claims[at].month else 10) => { expect status == 409 }
+        some(at)
+            if month is not none
+              and month == @claims[at].month
+              and @corrected.has(@claims[at].id) => {
+          expect status == 409
+        }
         some(at) => {
           expect status == 200
           @claims[at].cents = cents
@@ -217,6 +231,10 @@ fn Model.apply(edit self, server: Server, change: Edit) {
           if medical_only is some(mark) { @claims[at].medical_only = mark }
         }
       }
+    }
+    :resend(at, cents) => if at < @claims.size {
+      ModelClaim { carrier, number, month, .. } = @claims[at]
+      @apply(server, :revise(carrier, number, cents, month, false))
     }
     :move_period(employer, year) => {
       expect rater.patch(employer_paths[employer], json.object().put("first_year", year).finish())
@@ -261,6 +279,19 @@ fn Model.apply(edit self, server: Server, change: Edit) {
     :crash => {
       kill()
       start([])
+    }
+  }
+}
+
+// What follows from an edit that altered a claim, whichever edit it was.
+fn Model.note_changes(edit self, before: Model, change: Edit) {
+  is_report = change is :resend(_, _) | :revise(_, _, _, some(_), _)
+  for row in @claims {
+    was = before.claims.first_where(it => it.id == row.id) else continue
+    if row.month != was.month {
+      _ = @corrected.swap_remove(row.id)
+    } else if not is_report and (row.cents, row.medical_only) != (was.cents, was.medical_only) {
+      @corrected.add(row.id)
     }
   }
 }
@@ -399,6 +430,7 @@ fn check_against_model(edits: [Edit]) {
       streams = employer_paths.map(path => rater.stream("{path}/worksheet/changes"))
       for stream in streams { expect stream.read_for(1s).size == 1 }
       model.apply(server, change)
+      model.note_changes(before, change)
       for employer, path in employer_paths {
         figures = model.figures_of(employer)
         figures.expect_in(rater.get("{path}/worksheet"), rater.get("{path}/worksheet.csv"))
@@ -414,6 +446,27 @@ fn check_against_model(edits: [Edit]) {
 test "after any edits, each worksheet, its CSV and its events agree with the model" (edits: Edits) {
   set_time_limit(5m)
   check_against_model(edits)
+}
+
+// Edits to the first claim alone, since those above seldom change one claim several times.
+type ClaimEdit =
+  | revise(value: Cents, month: Month?, medical_only: Bool?)
+  | resend(value: Cents)
+  | revalue(value: Cents)
+  | date(month: Month?)
+  | mark(medical_only: Bool?)
+
+type ClaimEdits = List<ClaimEdit> where it.size <= 12
+
+test "after any edits to one claim, the server agrees with the model" (edits: ClaimEdits) {
+  set_time_limit(5m)
+  check_against_model(edits.map(change => match change {
+    :revise(cents, month, medical_only) => Edit.revise(0, 0, cents, month, medical_only)
+    :resend(cents) => Edit.resend(0, cents)
+    :revalue(cents) => Edit.revalue_claim(0, cents)
+    :date(month) => Edit.date_claim(0, month)
+    :mark(medical_only) => Edit.mark_claim(0, medical_only)
+  }))
 }
 
 test "each kind of edit agrees with the model" {
@@ -480,5 +533,27 @@ test "each kind of rename agrees with the model" {
     :remove_claim(1),
     :rename(0, 2),
     :rename(1, 1),
+  ])
+}
+
+test "each way to correct a claim, and to end that, agrees with the model" {
+  check_against_model([
+    :resend(0, 1),
+    :revise(0, 0, 2, 12, none),
+    :resend(0, 3),
+    :revalue_claim(0, 3),
+    :resend(0, 4),
+    :revalue_claim(0, 5),
+    :revalue_claim(0, 4),
+    :correct_claim(0, 1, 1, 2024),
+    :date_claim(0, 12),
+    :resend(0, 4),
+    :date_claim(0, none),
+    :revalue_claim(0, 6),
+    :date_claim(0, 12),
+    :resend(0, 7),
+    :revise(1, 1, 7, none, true),
+    :crash,
+    :resend(0, 7),
   ])
 }

@@ -1,11 +1,14 @@
 // The route by which a carrier's script reports a claim's revised value. It's the only one that
 // takes an API key, and it takes nothing else.
+part proofs/revisions
+
 import error
 import json { Json }
 import time { Date }
 import server/api_keys
 import server/http { Request, Response, SignedIn }
 import server/verbs { Verbs }
+import ./claims { ClaimFields }
 import ./figures { Money }
 import ./state { Claim, ClaimNumber, database, Employer, State }
 import ./valuation
