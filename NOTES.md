@@ -25,6 +25,8 @@ None.
 13. A plan's loss limit is never below its split point.
 14. A rename never gives a carrier a name that another has, even when two requests arrive together.
 15. A rename changes no claim, no key and no mod, and one that's refused changes nothing.
+16. While a claim keeps its date, resending its report never undoes a later undated revision or
+    rater's correction.
 
 ## Other rules
 - There's one rating office, whose raters all share the employers.
@@ -68,8 +70,11 @@ None.
   later than tomorrow in UTC, or the request gets 400 naming that field. One that a rater's change
   leaves as it is isn't checked again, even if the clock has been set back.
 - A revision dated before its claim's date gets 409 `outdated`, with the claim's date in the message.
-  On the same date, the last to arrive wins. One with no date, or null, is always accepted, and leaves
-  the claim's date alone.
+  One with no date, or null, is always accepted, and leaves the claim's date alone.
+- Once a rater or an undated revision has changed a dated claim's value or mark, and left its date as
+  it was, a revision with that date gets the same 409, even if it has the claim's present figures.
+  That lasts until the date changes or is cleared. Claims that an earlier release saved start clear
+  of it. Otherwise, on one date, the last to arrive wins.
 - A rater is never refused for an earlier date. Null clears it, and a change that leaves it out
   keeps it.
 - Claims and the worksheet's claim lines show `valued_on`, or null. The CSV has it after the carrier,

@@ -78,9 +78,12 @@ as `?from=`. A script that retries should send an `Idempotency-Key` header. Two 
 that overlap may finish in either order, so keep the one with the higher `version`, comparing
 `employer` and then `plan`.
 
-Three things guard against a wrong mod:
+These guard against a wrong mod:
 - A revision whose `valued_on` (YYYY-MM-DD) is before its claim's gets 409 `outdated`. One with no
   date is always accepted, so a script should send the date.
+- So does one with the claim's own date, once a rater or an undated revision has changed the claim's
+  value or medical-only mark and kept that date. A real correction with that date looks like a
+  repeat, so it's refused too. Send it with a later date or with none, or have a rater enter it.
 - A worksheet's `years_without_payroll` names the years of its period that have no payroll. The mod
   is still given, so check those before you rely on it.
 - A carrier can't be added under another's name, or renamed to it, ignoring the case of ASCII letters

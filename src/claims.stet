@@ -38,7 +38,7 @@ pub data ClaimReply {
 ClaimReply is Json { writes_null = true }
 
 fn reply(id: Str, row: Claim) -> ClaimReply {
-  Claim { carrier_id, number, year, reported_value, valued_on, medical_only } = row
+  Claim { carrier_id, number, year, reported_value, valued_on, medical_only, .. } = row
   ClaimReply { id, carrier_id, number, year, reported_value, valued_on, medical_only }
 }
 
@@ -62,16 +62,16 @@ pub fn save(
   _ = error.found(state.employers.get(employer_id))
   _ = error.check_field("carrier_id", state.carriers.get(carrier_id), "isn't a carrier")
 
+  saved = state.claims.get((employer_id, id))
+
   // A date that's kept isn't checked again, since the clock may have been set back.
-  if valued_on != state.claims.get((employer_id, id))?.valued_on {
-    valuation.check_date(valued_on, now)
-  }
+  if valued_on != saved?.valued_on { valuation.check_date(valued_on, now) }
 
   if state.claims.has_conflict((employer_id, id), row) {
     fail error.conflict("this carrier already has a claim with that number", code: "number_taken")
   }
 
-  state.save_claim(employer_id, id, row)
+  state.save_claim(employer_id, id, saved?.corrected_to(row) else row)
   reply(id, row)
 }
 
@@ -99,7 +99,7 @@ fn change(
   patch: http.Patch<ClaimFields>,
 ) -> Response {
   database.write(request, caller, (state, tx) => {
-    Claim { carrier_id, number, year, reported_value, valued_on, medical_only } =
+    Claim { carrier_id, number, year, reported_value, valued_on, medical_only, .. } =
       error.found(state.claims.get((id, claim_id)))
     fields = patch.applied_to(ClaimFields {
       carrier_id,

@@ -37,7 +37,7 @@ fn report(script: SignedIn<Text>, request: Request, revision: Revision) -> Respo
 // `reply_hides_the_rest` cover.
 fn revise(edit state: State, carrier_id: Str, revision: Revision, now: Moment) -> Response {
   // No claim is added or removed. Only this carrier's claim with this number changes, and only in
-  // its value, its date and its medical-only mark.
+  // its value, its date, its medical-only mark and whether it counts as corrected.
   claim every key: (Text, Text) {
     match (old state).claims.row(key) {
       none => state.claims.row(key) is none
@@ -100,39 +100,59 @@ fn revise(edit state: State, carrier_id: Str, revision: Revision, now: Moment) -
   number = (Text(carrier_id), revision.number.upper_ascii())
   ((employer_id, id), row) = state.claims.find(it => it.number, number)
     else fail error.not_found("you have no claim with that number")
-  if revision.valued_on is some(sent) and row.valued_on is some(latest) and sent < latest {
-    // A plain message can't hold a Date. It's only digits and hyphens, so it's safe in the log.
-    message = error.any_text("this claim was already valued on {latest}")
-    fail error.conflict(message, code: "outdated")
-  }
+  if revision.valued_on is some(sent) { check_not_outdated(sent, row) }
 
-  state.save_claim(employer_id, id, Claim {
+  changed = Claim {
     ..row,
     reported_value: revision.reported_value,
     valued_on: revision.valued_on else row.valued_on,
     medical_only: revision.medical_only else row.medical_only,
-  })
+    is_corrected: false,
+  }
 
+  is_report = revision.valued_on is not none
+  state.save_claim(employer_id, id, if is_report { changed } else { row.corrected_to(changed) })
   http.json_of(200, revision)
+}
+
+// A plain message can't hold a Date. It's only digits and hyphens, so it's safe in the log.
+fn check_not_outdated(sent: Date, row: Claim) {
+  latest = row.valued_on else return
+  if sent < latest {
+    message = error.any_text("this claim was already valued on {latest}")
+    fail error.conflict(message, code: "outdated")
+  }
+
+  if sent == latest and row.is_corrected {
+    message = error.any_text("this claim has been corrected since it was valued on {latest}")
+    fail error.conflict(message, code: "outdated")
+  }
 }
 
 spec fn is_named(row: Claim, carrier_id: Str, revision: Revision) -> Bool {
   row.carrier_id == carrier_id and row.number.upper_ascii() == revision.number.upper_ascii()
 }
 
-// It has no date, or one that's neither after tomorrow nor before the claim's.
+// It has no date, or one that's neither after tomorrow nor before the claim's. If the claim was
+// corrected, it isn't the claim's own either.
 spec fn has_good_date(revision: Revision, row: Claim, now: Moment) -> Bool {
   sent = revision.valued_on else return true
-  sent.day_number() <= time.date(now).day_number() + 1 and (row.valued_on else sent) <= sent
+  sent.day_number() <= time.date(now).day_number() + 1
+    and (row.valued_on else sent) <= sent
+    and not (row.is_corrected and row.valued_on == sent)
 }
 
 spec fn revised(row: Claim, revision: Revision) -> Claim {
-  dated = match revision.valued_on {
-    none => Claim { ..row, reported_value: revision.reported_value }
-    some(date) => Claim { ..row, reported_value: revision.reported_value, valued_on: date }
+  valued = Claim { ..row, reported_value: revision.reported_value }
+  marked = match revision.medical_only {
+    none => valued
+    some(medical_only) => Claim { ..valued, medical_only }
   }
 
-  if revision.medical_only is some(medical_only) { Claim { ..dated, medical_only } } else { dated }
+  match revision.valued_on {
+    none => Claim { ..marked, is_corrected: row.is_corrected or marked != row }
+    some(date) => Claim { ..marked, valued_on: date, is_corrected: false }
+  }
 }
 
 // If a carrier has the same claims in two States, it gets the same reply or refusal from each,

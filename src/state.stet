@@ -50,6 +50,8 @@ pub type ClaimNumber = Text
   where 1 <= it.size <= 64 and it.bytes.all(b => b is '!'..='~'),
     "must be 1 to 64 ASCII letters, digits or signs, with no spaces"
 
+// `is_corrected` says that a rater or an undated revision has changed its value or its mark since
+// its date last changed. A report of that date is then older than what's saved.
 pub data Claim {
   carrier_id: Text,
   number: ClaimNumber,
@@ -57,10 +59,17 @@ pub data Claim {
   reported_value: Money,
   valued_on: Date? = none,
   medical_only: Bool = false,
+  is_corrected: Bool = false,
 }
 
 pub fn Claim.loss(self) -> Loss {
   Loss { reported_value: @reported_value, medical_only: @medical_only }
+}
+
+// What to save when a rater or an undated revision changes this claim to `row`.
+pub fn Claim.corrected_to(self, row: Claim) -> Claim {
+  keeps_date = row.valued_on == @valued_on
+  Claim { ..row, is_corrected: keeps_date and (@is_corrected or row.loss() != @loss()) }
 }
 
 pub data ClaimIndexes {
@@ -249,6 +258,16 @@ pub State is saved_state.Stored {
     )
     kept_dates_in_time = tx.keeps_rule("a claim isn't dated after tomorrow", dates_in_time)
     proved require kept_dates_in_time
+
+    corrections_stand = claims.all_changes(before.claims, (_, was, now) => match (was, now) {
+      (some(old_row), some(new_row)) if old_row.is_corrected =>
+        new_row.is_corrected == (new_row.valued_on == old_row.valued_on)
+      else => true
+    })
+
+    kept_corrections_stand =
+      tx.keeps_rule("a correction stands until its claim's date changes", corrections_stand)
+    proved require kept_corrections_stand
 
     payroll_fits = payroll.all_changes(
       before.payroll,

@@ -112,6 +112,27 @@ test "no claim is given a date after tomorrow" {
     == "a claim isn't dated after tomorrow"
 }
 
+test "a correction stands until its claim's date changes, and no longer" {
+  corrected = Claim {
+    ..claim_of("mutual", 0),
+    valued_on: Date.parse("1969-10-31"),
+    is_corrected: true,
+  }
+
+  var before = sample_state()
+  before.claims.put(("acme", "0"), corrected)
+  for (date, is_corrected, is_broken) in [
+    ("1969-10-31", true, false),
+    ("1969-10-31", false, true),
+    ("1969-11-30", true, true),
+    ("1969-11-30", false, false),
+  ] {
+    row = Claim { ..corrected, year: 1969, valued_on: Date.parse(date), is_corrected }
+    expect broken_from(before, state => state.save_claim("acme", "0", row))
+      == if is_broken { "a correction stands until its claim's date changes" } else { none }
+  }
+}
+
 fn fill_payroll(edit state: State, rows: Int) {
   for code in 1..rows { state.payroll.insert(("acme", 2023, "{code}"), exposure) }
   state.mark_changed("acme")
