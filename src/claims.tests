@@ -1,5 +1,5 @@
 import tasks
-import server/scenarios
+import server/scenarios { kill, start }
 import ./scenes { add_carrier, add_employer, claim_of, Office, open_office, with_server }
 
 with scenarios
@@ -69,5 +69,101 @@ test "when the same claim is entered twice at once, it's saved once" {
     statuses =
       simulate(only: [], () => tasks.map_index(2, _ => admin.post("{acme}/claims", body).status()))
     expect statuses.sorted() == [201, 409]
+  })
+}
+
+test "a rater's old copy, sent with its version, doesn't undo a revision" {
+  with_server(() => {
+    office = open_office()
+    Office { admin, carrier_id, acme, .. } = office
+    path = office.enter_one_claim()
+    script = office.script()
+    first = admin.get("{acme}/claims").json_at("items.0")
+    for _ in 0..2 {
+      revised = scenes.revise_on(script, "WC-1", 265_000, "2026-11-30")
+      expect revised.status() == 200 and not revised.body.contains("version")
+    }
+
+    expect scenes.rename_carrier(admin, carrier_id, "Mutual West").status() == 200
+    expect admin.get("{acme}/claims").int_at("items.0.version") == 2
+
+    (_, fields) = first.cut(',')  // all but its id
+    refused = admin.patch(path, "\{{fields else ""}".replace(`"year":2024`, `"year":2025`))
+    expect refused.status() == 409 and refused.text_at("error") == "claim_changed"
+    expect office.worksheet().text_at("mod") == "1.06"
+
+    saved = admin.patch(path, `{"year":2025,"version":2}`)
+    expect saved.int_at("version") == 3 and saved.json_at("reported_value") == "265000.00"
+    kill()
+    start([])
+    expect admin.get("{acme}/claims").int_at("items.0.version") == 3
+
+    for bad in [`"new"`, "1.5", "true", `""`, "[3]", `{}`] {
+      reply = admin.patch(path, "\{\"reported_value\":1,\"version\":{bad}}")
+      expect (bad, reply.status()) == (bad, 400)
+      expect reply.text_at("field") == "version"
+    }
+
+    expect admin.patch(path, `{"reported_value":165000}`).int_at("version") == 4
+    expect office.worksheet().text_at("mod") == "0.96"
+    expect not office.worksheet().json_at("claims").contains("version")
+    expect not admin.get("{acme}/worksheet.csv").body.lower_ascii().contains("version")
+  })
+}
+
+test "a claim's version starts at 1, and a change can't choose it" {
+  with_server(() => {
+    Office { admin, carrier_id, acme, .. } = open_office()
+    body = claim_of(carrier_id, "WC-1", 1)
+    expect admin.post("{acme}/claims", body.replace("}", `,"version":7}`)).status() == 400
+    added = admin.post("{acme}/claims", body)
+    expect added.int_at("version") == 1
+
+    path = "{acme}/claims/{added.text_at("id")}"
+    for (change, status, version) in [
+      (`{"version":0}`, 409, 1),
+      (`{"version":2,"year":2025}`, 409, 1),
+      (`{"version":1,"year":2024}`, 200, 1),
+      (`{"version":null,"number":"wc-1"}`, 200, 2),
+      (`{"version":"2","year":2025,"reported_value":2}`, 200, 3),
+    ] {
+      expect (change, Int(admin.patch(path, change).status())) == (change, status)
+      expect admin.get("{acme}/claims").int_at("items.0.version") == version
+    }
+  })
+}
+
+test "when two raters change the same version at once, one is refused" {
+  with_server(() => {
+    office = open_office()
+    path = office.enter_one_claim()
+    _ = scenes.add_rater(office.admin, "ann")
+    raters = [office.admin, scenes.log_in("ann")]
+    values = ["115000.00", "165000.00"]
+    replies = simulate(only: [], () => tasks.map_index(2, at => {
+      raters[at].patch(path, "\{\"reported_value\":{values[at]},\"version\":1}")
+    }))
+
+    expect replies.map(it => it.status()).sorted() == [200, 409]
+    first = if replies[0].status() == 200 { 0 } else { 1 }
+    expect replies[1 - first].text_at("error") == "claim_changed"
+    saved = office.admin.get("{office.acme}/claims")
+    expect saved.json_at("items.0.reported_value") == values[first]
+    expect saved.int_at("items.0.version") == 2
+  })
+}
+
+test "a change with a version never overwrites a revision that overlaps with it" {
+  with_server(() => {
+    office = open_office()
+    path = office.enter_one_claim()
+    script = office.script()
+    statuses = simulate(only: [], () => tasks.map_index(2, task => match task {
+      0 => scenes.revise(script, "WC-1", 265_000).status()
+      else => office.admin.patch(path, `{"year":2025,"reported_value":65000,"version":1}`).status()
+    }))
+
+    expect statuses[0] == 200 and statuses[1] is 200 | 409
+    expect office.worksheet().text_at("mod") == "1.06"
   })
 }
