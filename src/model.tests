@@ -22,6 +22,7 @@ type Spelling = Int where 0 <= it <= 3  // in `carrier_names`
 const carrier_names: [Str] = ["Carrier A", "Carrier B", "Carrier C", "CARRIER A"]
 
 type Month = Int where 10 <= it <= 12  // A claim is valued on its first day, in 2026.
+type Age = Int where 0 <= it <= 2      // how many versions behind a rater's copy is
 
 type Edit =
   | put_payroll(employer: Which, year: Year, code: Which, payroll: Thousands)
@@ -35,7 +36,7 @@ type Edit =
     month: Month?,
   )
   | correct_claim(at: Which, carrier: Which, number: Which, year: Year)
-  | revalue_claim(at: Which, value: Cents)
+  | revalue_claim(at: Which, value: Cents, age: Age?)
   | date_claim(at: Which, month: Month?)
   | mark_claim(at: Which, medical_only: Bool?)
   | remove_claim(at: Which)
@@ -79,7 +80,8 @@ data Model {
   names: List<Text> = ["Carrier A", "Carrier B"],
   payroll: List<ModelRow> = [],
   claims: List<ModelClaim> = [],
-  corrected: Set<Text> = Set(),  // the ids of claims that refuse a revision with their own date
+  corrected: Set<Text> = Set(),      // the ids of claims that refuse a revision with their own date
+  versions: Map<Text, Int> = Map(),  // by each claim's id
 }
 
 data Server {
@@ -135,6 +137,8 @@ fn Model.find_claim(self, carrier: Int, number: Int) -> Int? {
   @claims.find_where(it => it.carrier == carrier and it.number == number)
 }
 
+fn Model.version_of(self, row: ModelClaim) -> Int { @versions.get(row.id) else 1 }
+
 // Makes the edit in both, and expects the server to refuse just what the model does.
 fn Model.apply(edit self, server: Server, change: Edit) {
   Server { rater, plan_ids, employer_paths, carrier_ids, scripts } = server
@@ -188,10 +192,15 @@ fn Model.apply(edit self, server: Server, change: Edit) {
         @claims[at] = ModelClaim { ..@claims[at], carrier, number, year }
       }
     }
-    :revalue_claim(at, cents) => if at < @claims.size {
+    :revalue_claim(at, cents, age) => if at < @claims.size {
       path = "{employer_paths[@claims[at].employer]}/claims/{@claims[at].id}"
-      expect rater.patch(path, "\{\"reported_value\":{in_dollars(cents)}}").status() == 200
-      @claims[at].cents = cents
+      body = json.object()
+        .put("reported_value", in_dollars(cents))
+        .put("version", age.map(behind => @version_of(@claims[at]) - behind))
+        .finish()
+      is_current = (age else 0) == 0
+      expect rater.patch(path, body).status() == if is_current { 200 } else { 409 }
+      if is_current { @claims[at].cents = cents }
     }
     :date_claim(at, month) => if at < @claims.size {
       path = "{employer_paths[@claims[at].employer]}/claims/{@claims[at].id}"
@@ -288,6 +297,7 @@ fn Model.note_changes(edit self, before: Model, change: Edit) {
   is_report = change is :resend(_, _) | :revise(_, _, _, some(_), _)
   for row in @claims {
     was = before.claims.first_where(it => it.id == row.id) else continue
+    if row != was { @versions[row.id] = before.version_of(was) + 1 }
     if row.month != was.month {
       _ = @corrected.swap_remove(row.id)
     } else if not is_report and (row.cents, row.medical_only) != (was.cents, was.medical_only) {
@@ -434,6 +444,11 @@ fn check_against_model(edits: [Edit]) {
       for employer, path in employer_paths {
         figures = model.figures_of(employer)
         figures.expect_in(rater.get("{path}/worksheet"), rater.get("{path}/worksheet.csv"))
+        listed = rater.get("{path}/claims")
+        for at, row in figures.claims {
+          expect listed.int_at("items.{at}.version") == model.version_of(row)
+        }
+
         if change is :crash { continue }
         has_changed = figures != before.figures_of(employer)
         expect streams[employer].read_for(2s).size == if has_changed { 1 } else { 0 }
@@ -452,7 +467,7 @@ test "after any edits, each worksheet, its CSV and its events agree with the mod
 type ClaimEdit =
   | revise(value: Cents, month: Month?, medical_only: Bool?)
   | resend(value: Cents)
-  | revalue(value: Cents)
+  | revalue(value: Cents, age: Age?)
   | date(month: Month?)
   | mark(medical_only: Bool?)
 
@@ -463,7 +478,7 @@ test "after any edits to one claim, the server agrees with the model" (edits: Cl
   check_against_model(edits.map(change => match change {
     :revise(cents, month, medical_only) => Edit.revise(0, 0, cents, month, medical_only)
     :resend(cents) => Edit.resend(0, cents)
-    :revalue(cents) => Edit.revalue_claim(0, cents)
+    :revalue(cents, age) => Edit.revalue_claim(0, cents, age)
     :date(month) => Edit.date_claim(0, month)
     :mark(medical_only) => Edit.mark_claim(0, medical_only)
   }))
@@ -541,15 +556,15 @@ test "each way to correct a claim, and to end that, agrees with the model" {
     :resend(0, 1),
     :revise(0, 0, 2, 12, none),
     :resend(0, 3),
-    :revalue_claim(0, 3),
+    :revalue_claim(0, 3, none),
     :resend(0, 4),
-    :revalue_claim(0, 5),
-    :revalue_claim(0, 4),
+    :revalue_claim(0, 5, none),
+    :revalue_claim(0, 4, none),
     :correct_claim(0, 1, 1, 2024),
     :date_claim(0, 12),
     :resend(0, 4),
     :date_claim(0, none),
-    :revalue_claim(0, 6),
+    :revalue_claim(0, 6, none),
     :date_claim(0, 12),
     :resend(0, 7),
     :revise(1, 1, 7, none, true),

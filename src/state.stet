@@ -51,7 +51,8 @@ pub type ClaimNumber = Text
     "must be 1 to 64 ASCII letters, digits or signs, with no spaces"
 
 // `is_corrected` says that a rater or an undated revision has changed its value or its mark since
-// its date last changed. A report of that date is then older than what's saved.
+// its date last changed. A report of that date is then older than what's saved. `version` rises
+// with each change to the claim.
 pub data Claim {
   carrier_id: Text,
   number: ClaimNumber,
@@ -60,6 +61,7 @@ pub data Claim {
   valued_on: Date? = none,
   medical_only: Bool = false,
   is_corrected: Bool = false,
+  version: Int = 1,
 }
 
 pub fn Claim.loss(self) -> Loss {
@@ -258,6 +260,17 @@ pub State is saved_state.Stored {
     )
     kept_dates_in_time = tx.keeps_rule("a claim isn't dated after tomorrow", dates_in_time)
     proved require kept_dates_in_time
+
+    // So a rater who sends the version that they read has seen every change to the claim.
+    versions_count = claims.all_changes(before.claims, (_, was, now) => match (was, now) {
+      (_, none) => true
+      (none, some(new_row)) => new_row.version == 1
+      (some(old_row), some(new_row)) =>
+        old_row.version < new_row.version and new_row.version - 1 == old_row.version
+    })
+
+    kept_versions_count = tx.keeps_rule("a claim's version counts its changes", versions_count)
+    proved require kept_versions_count
 
     corrections_stand = claims.all_changes(before.claims, (_, was, now) => match (was, now) {
       (some(old_row), some(new_row)) if old_row.is_corrected =>

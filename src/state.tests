@@ -112,6 +112,22 @@ test "no claim is given a date after tomorrow" {
     == "a claim isn't dated after tomorrow"
 }
 
+test "a claim's version starts at 1, and rises by one with each change" {
+  for (number, version, is_broken) in [
+    (0, 1, true),
+    (0, 2, false),
+    (0, 3, true),
+    (1, 1, false),
+    (1, 2, true),
+  ] {
+    row = Claim { ..claim_of("mutual", number), reported_value: 1, version }
+    expect broken_by(state => {
+      state.claims.put(("acme", "{number}"), row)
+      state.mark_changed("acme")
+    }) == if is_broken { "a claim's version counts its changes" } else { none }
+  }
+}
+
 test "a correction stands until its claim's date changes, and no longer" {
   corrected = Claim {
     ..claim_of("mutual", 0),
