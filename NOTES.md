@@ -27,6 +27,9 @@ None.
 15. A rename changes no claim, no key and no mod, and one that's refused changes nothing.
 16. While a claim keeps its date, resending its report never undoes a later undated revision or
     rater's correction.
+17. A change that gives a `version` never overwrites one that its sender hasn't seen, even when
+    requests arrive together.
+18. A refused request changes nothing.
 
 ## Other rules
 - There's one rating office, whose raters all share the employers.
@@ -80,6 +83,12 @@ None.
 - Claims and the worksheet's claim lines show `valued_on`, or null. The CSV has it after the carrier,
   or an empty cell. A new date alone refreshes the worksheet, but never affects the mod.
 - A claim's earlier values aren't kept.
+- A claim's `version` starts at 1, also if an earlier release saved it, and rises by one with each
+  request that alters any of its fields. Renaming its carrier doesn't. Worksheets, the CSV and
+  replies to carriers don't show it.
+- A change whose `version` isn't the claim's gets 409 `claim_changed`, even if it would alter nothing.
+  Null is the same as leaving it out. Like any number it may be in quotes, and anything but a whole
+  number gets 400 naming it. Adding or deleting a claim takes no `version`.
 - Adding or renaming a carrier gets 409 `name_taken` if another has that name, ignoring the case of
   ASCII letters and any spaces at either end. A name has 1 to 200 characters, isn't blank, and is
   kept as typed. Carriers that were saved under one name before this rule keep working.

@@ -63,7 +63,7 @@ api $ACME/worksheet | field mod    # 0.99
 | Rater | `GET`, `POST /plans`; `GET`, `PATCH /plans/:id` | `name`, `split_point`, `bands` (each with an optional `max_mod`), optional `loss_limit` and `medical_only_share` |
 | Rater | `GET`, `POST /employers`; `GET`, `PATCH /employers/:id` | `name`, `plan_id`, `first_year` |
 | Rater | `GET /employers/:id/payroll`; `PUT`, `DELETE …/payroll/:year/:class_code` | `payroll`, `expected_loss_rate`, `discount_ratio` |
-| Rater | `GET`, `POST /employers/:id/claims`; `PATCH`, `DELETE …/claims/:claim_id` | `carrier_id`, `number`, `year`, `reported_value`, optional `valued_on` and `medical_only` |
+| Rater | `GET`, `POST /employers/:id/claims`; `PATCH`, `DELETE …/claims/:claim_id` | `carrier_id`, `number`, `year`, `reported_value`, optional `valued_on` and `medical_only`, and in a change `version` |
 | Rater | `GET /employers/:id/worksheet`, `…/worksheet.csv` | The worksheet |
 | Rater | `GET /employers/:id/worksheet/changes` | Server-sent events: read the worksheet again at each `changed` |
 | Rater | `GET /carriers` | Lists them |
@@ -84,6 +84,9 @@ These guard against a wrong mod:
 - So does one with the claim's own date, once a rater or an undated revision has changed the claim's
   value or medical-only mark and kept that date. A real correction with that date looks like a
   repeat, so it's refused too. Send it with a later date or with none, or have a rater enter it.
+- Raters see a `version` on each claim. A change that sends it back gets 409 `claim_changed` if the
+  claim has changed since, so read it again. A change without one isn't checked, so a page that
+  sends back every field should send that too.
 - A worksheet's `years_without_payroll` names the years of its period that have no payroll. The mod
   is still given, so check those before you rely on it.
 - A carrier can't be added under another's name, or renamed to it, ignoring the case of ASCII letters

@@ -1,5 +1,6 @@
 // The routes by which raters enter and correct an employer's claims.
 import error
+import format
 import json { Json }
 import time { Date }
 import server/http { Created, Reply, Request, Response, SignedIn }
@@ -25,6 +26,9 @@ pub data ClaimFields is Json {
   medical_only: Bool?,  // Null means false.
 }
 
+// `version` is the one that the sender read, if they gave it.
+data ClaimChange is Json { fields: format.Flat<ClaimFields>, version: Int? }
+
 pub data ClaimReply {
   id: Text,
   carrier_id: Text,
@@ -33,13 +37,14 @@ pub data ClaimReply {
   reported_value: Money,
   valued_on: Date?,
   medical_only: Bool,
+  version: Int,
 }
 
 ClaimReply is Json { writes_null = true }
 
 fn reply(id: Str, row: Claim) -> ClaimReply {
-  Claim { carrier_id, number, year, reported_value, valued_on, medical_only, .. } = row
-  ClaimReply { id, carrier_id, number, year, reported_value, valued_on, medical_only }
+  Claim { carrier_id, number, year, reported_value, valued_on, medical_only, version, .. } = row
+  ClaimReply { id, carrier_id, number, year, reported_value, valued_on, medical_only, version }
 }
 
 pub fn save(
@@ -72,7 +77,28 @@ pub fn save(
   }
 
   state.save_claim(employer_id, id, saved?.corrected_to(row) else row)
-  reply(id, row)
+  reply(id, state.claims.get((employer_id, id)) else panic("it was just saved"))
+}
+
+// Keep the whole change in here, since this is what the claims cover.
+fn apply_change(
+  edit state: State,
+  employer_id: Str,
+  id: Str,
+  sent: ClaimChange,
+  now: Moment,
+) -> ClaimReply {
+  claim if succeeds and sent.version is some(seen) {
+    (old state).claims.row((employer_id, id))?.version == seen
+  }
+
+  claim if fails { identical(state, old state) }
+
+  if sent.version is some(seen) and state.claims.get((employer_id, id))?.version != seen {
+    fail error.conflict("this claim has changed, so read it again", code: "claim_changed")
+  }
+
+  save(edit state, employer_id, id, sent.fields.value, now)
 }
 
 fn list(_: SignedIn<Text>, request: Request, id: Str, wanted: Wanted) -> Page<ClaimReply> {
@@ -90,27 +116,20 @@ fn create(caller: SignedIn<Text>, request: Request, id: Str, fields: ClaimFields
 }
 
 // Only the fields that are sent change, so correcting a claim's year doesn't undo a revision that
-// the rater hasn't seen.
+// the rater hasn't seen. A page that sends them all should send the `version` too.
 fn change(
   caller: SignedIn<Text>,
   request: Request,
   id: Str,
   claim_id: Str,
-  patch: http.Patch<ClaimFields>,
+  patch: http.Patch<ClaimChange>,
 ) -> Response {
   database.write(request, caller, (state, tx) => {
     Claim { carrier_id, number, year, reported_value, valued_on, medical_only, .. } =
       error.found(state.claims.get((id, claim_id)))
-    fields = patch.applied_to(ClaimFields {
-      carrier_id,
-      number,
-      year,
-      reported_value,
-      valued_on,
-      medical_only,
-    })
-
-    http.json_of(200, save(edit state, id, claim_id, fields, tx.now))
+    fields = ClaimFields { carrier_id, number, year, reported_value, valued_on, medical_only }
+    sent = patch.applied_to(ClaimChange { fields: format.Flat(fields), version: none })
+    http.json_of(200, apply_change(edit state, id, claim_id, sent, tx.now))
   })
 }
 

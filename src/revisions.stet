@@ -37,7 +37,7 @@ fn report(script: SignedIn<Text>, request: Request, revision: Revision) -> Respo
 // `reply_hides_the_rest` cover.
 fn revise(edit state: State, carrier_id: Str, revision: Revision, now: Moment) -> Response {
   // No claim is added or removed. Only this carrier's claim with this number changes, and only in
-  // its value, its date, its medical-only mark and whether it counts as corrected.
+  // its value, its date, its medical-only mark, its version and whether it counts as corrected.
   claim every key: (Text, Text) {
     match (old state).claims.row(key) {
       none => state.claims.row(key) is none
@@ -149,10 +149,12 @@ spec fn revised(row: Claim, revision: Revision) -> Claim {
     some(medical_only) => Claim { ..valued, medical_only }
   }
 
-  match revision.valued_on {
+  dated = match revision.valued_on {
     none => Claim { ..marked, is_corrected: row.is_corrected or marked != row }
     some(date) => Claim { ..marked, valued_on: date, is_corrected: false }
   }
+
+  if dated == row { row } else { Claim { ..dated, version: row.version + 1 } }
 }
 
 // If a carrier has the same claims in two States, it gets the same reply or refusal from each,

@@ -254,19 +254,30 @@ test "a carrier can't revise another's claim, even one with the same number" {
 
 test "a carrier can't tell that another has a claim" {
   set_time_limit(5m)
-  two_worlds.run(with_server, worlds => {
-    office = open_office()
-    other_id = add_carrier(office.admin, "Other")
-    other = script_with(add_key(office.admin, other_id))
-    expect office.admin.post("{office.acme}/claims", claim_of(other_id, "OWN-1", 7_000)).status()
-      == 201
-    _ = worlds.secretly(owner: office.admin, outsiders: [other, anonymous()], () => {
-      office.admin.post("{office.acme}/claims", claim_of(office.carrier_id, "WC-1", 4_000))
-    })
+  two_worlds.run(
+    with_server,
+    worlds => {
+      office = open_office()
+      other_id = add_carrier(office.admin, "Other")
+      other = script_with(add_key(office.admin, other_id))
+      expect office.admin.post("{office.acme}/claims", claim_of(other_id, "OWN-1", 7_000)).status()
+        == 201
+      _ = worlds.secretly(owner: office.admin, outsiders: [other, anonymous()], () => {
+        office.admin.post("{office.acme}/claims", claim_of(office.carrier_id, "WC-1", 4_000))
+      })
 
-    expect scenes.revise(other, "WC-1", 1).status() == 404
-    expect scenes.revise(other, "OWN-1", 1).status() == 200
-  })
+      expect scenes.revise(other, "WC-1", 1).status() == 404
+      expect scenes.revise(other, "OWN-1", 1).status() == 200
+
+      // The search would try so many paths for this route that the test couldn't hold the replies.
+      for outsider in [other, anonymous()] {
+        for row in ["2024/8810", "2024/WC-1", "WC-1/8810"] {
+          expect outsider.put("{office.acme}/payroll/{row}", scenes.payroll_of(1)).status() == 401
+        }
+      }
+    },
+    except: ["PUT /employers/:id/payroll/:year/:class_code"],
+  )
 }
 
 test "only a key that's still good can report a revision" {

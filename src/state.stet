@@ -118,10 +118,13 @@ pub fn State.mark_changed(edit self, employer_id: Str) {
   if not is_found { panic("a row's employer exists") }
 }
 
-// Saving a claim just as it was changes nothing, so its employer's worksheet is kept.
+// Saves `row` as the claim's next version, whatever version it has. Saving a claim just as it was
+// changes nothing, so its employer's worksheet is kept.
 pub fn State.save_claim(edit self, employer_id: Str, id: Str, row: Claim) {
-  if @claims.get((employer_id, id)) == row { return }
-  @claims.put((employer_id, id), row)
+  saved = @claims.get((employer_id, id))
+  version = saved?.version else 0
+  if saved == (Claim { ..row, version }) { return }
+  @claims.put((employer_id, id), Claim { ..row, version: version + 1 })
   @mark_changed(employer_id)
 }
 

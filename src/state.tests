@@ -36,7 +36,10 @@ test "a figure can't change unless its worksheet's version does" {
   expect broken_by(state => state.claims.remove(("acme", "0"))) == unrevised
   expect broken_by(state => state.claims.insert(("acme", "1"), claim_of("mutual", 1))) == unrevised
   expect broken_by(state => {
-    _ = state.claims.update(("acme", "0"), it => { it.reported_value = 1 })
+    _ = state.claims.update(("acme", "0"), it => {
+      it.reported_value = 1
+      it.version += 1
+    })
   }) == unrevised
 
   expect broken_by(state => state.payroll.remove(("acme", 2023, "0"))) == unrevised
