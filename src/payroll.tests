@@ -1,5 +1,6 @@
+import tasks
 import server/scenarios
-import ./scenes { add_employer, add_plan, log_in, payroll_of, with_server }
+import ./scenes { add_employer, add_plan, log_in, Office, open_office, payroll_of, with_server }
 
 with scenarios
 
@@ -30,5 +31,61 @@ test "a payroll row needs an employer, and figures that are in range" {
     expect admin.put("/employers/unknown/payroll/2024/8810", payroll_of(1)).status() == 404
     expect admin.put(row, payroll_of(-1)).status() == 400
     expect admin.put(row, payroll_of(1).replace("0.4", "1.01")).status() == 400
+  })
+}
+
+test "a class can't be entered again with more or fewer leading zeros" {
+  with_server(() => {
+    office = open_office()
+    Office { admin, plan_id, acme, .. } = office
+    _ = office.enter_one_claim()
+    row = payroll_of(2_500_000)
+    expect admin.put("{acme}/payroll/2024/0042", row).status() == 200
+    before = office.worksheet()
+    expect before.text_at("mod") == "0.79"
+    for code in ["42", "042"] {
+      refused = admin.put("{acme}/payroll/2024/{code}", row)
+      expect refused.status() == 409 and refused.text_at("error") == "class_taken"
+      expect refused.text_at("message").contains("0042")
+    }
+
+    expect office.worksheet().body == before.body
+    expect admin.put("{acme}/payroll/2024/0042", payroll_of(5_000_000)).status() == 200
+    expect office.worksheet().text_at("mod") == "0.75"
+
+    expect admin.put("{acme}/payroll/2024/420", row).status() == 200
+    expect admin.put("{acme}/payroll/2025/42", row).status() == 200
+    expect admin.put("{add_employer(admin, "Bolt", plan_id)}/payroll/2024/42", row).status() == 200
+    expect admin.delete("{acme}/payroll/2024/42").status() == 404
+    expect admin.delete("{acme}/payroll/2024/0042").status() == 204
+    expect admin.put("{acme}/payroll/2024/42", row).status() == 200
+  })
+}
+
+test "only leading zeros make two codes one class" {
+  (first, second, status) = each(
+    ("42", "0000000042", 409),
+    ("0", "000", 409),
+    ("a1", "0A1", 409),
+    ("42", "4200", 200),
+    ("42", "402", 200),
+    ("A1", "A01", 200),
+  )
+
+  with_server(() => {
+    Office { admin, acme, .. } = open_office()
+    expect admin.put("{acme}/payroll/2024/{first}", payroll_of(0)).status() == 200
+    expect Int(admin.put("{acme}/payroll/2024/{second}", payroll_of(1)).status()) == status
+  })
+}
+
+test "when one class is entered at once with and without its zeros, it's saved once" {
+  with_server(() => {
+    Office { admin, acme, .. } = open_office()
+    statuses = simulate(only: [], () => tasks.map_index(2, at => {
+      admin.put("{acme}/payroll/2024/{["0042", "42"][at]}", payroll_of(1)).status()
+    }))
+
+    expect statuses.sorted() == [200, 409]
   })
 }
