@@ -10,7 +10,7 @@ import ./scenes {
 
 with scenarios
 
-// There are two employers, plans, carriers, class codes and claim numbers, so that edits overlap.
+// There are two employers, plans, carriers and claim numbers, so that edits overlap.
 type Which = Int where 0 <= it <= 1
 type Year = Int where 2022 <= it <= 2026
 type Cents = Int where 0 <= it <= 5_000_000
@@ -21,12 +21,15 @@ type Maximum = Int where 100 <= it <= 150  // in hundredths
 type Spelling = Int where 0 <= it <= 3  // in `carrier_names`
 const carrier_names: [Str] = ["Carrier A", "Carrier B", "Carrier C", "CARRIER A"]
 
+type Code = Int where 0 <= it <= 3  // in `class_codes`, where all but C1 are one class
+const class_codes: [Str] = ["C0", "C1", "0C0", "00C0"]
+
 type Month = Int where 10 <= it <= 12  // A claim is valued on its first day, in 2026.
 type Age = Int where 0 <= it <= 2      // how many versions behind a rater's copy is
 
 type Edit =
-  | put_payroll(employer: Which, year: Year, code: Which, payroll: Thousands)
-  | remove_payroll(employer: Which, year: Year, code: Which)
+  | put_payroll(employer: Which, year: Year, code: Code, payroll: Thousands)
+  | remove_payroll(employer: Which, year: Year, code: Code)
   | add_claim(
     employer: Which,
     carrier: Which,
@@ -53,7 +56,7 @@ type Edit =
 
 type Edits = List<Edit> where it.size <= 12
 
-data ModelRow { employer: Int, year: Int, code: Int, dollars: Int }
+data ModelRow { employer: Int, year: Int, code: Code, dollars: Int }
 
 data ModelClaim {
   id: Text,
@@ -144,17 +147,24 @@ fn Model.apply(edit self, server: Server, change: Edit) {
   Server { rater, plan_ids, employer_paths, carrier_ids, scripts } = server
   match change {
     :put_payroll(employer, year, code, thousands) => {
-      path = "{employer_paths[employer]}/payroll/{year}/c{code}"
-      expect rater.put(path, payroll_of(thousands * 1_000)).status() == 200
+      path = "{employer_paths[employer]}/payroll/{year}/{class_codes[code].lower_ascii()}"
+      is_taken = code != 1 and @payroll.any(it => {
+        (it.employer, it.year) == (employer, year) and it.code != 1 and it.code != code
+      })
+
+      expect rater.put(path, payroll_of(thousands * 1_000)).status()
+        == if is_taken { 409 } else { 200 }
+      if is_taken { return }
       @payroll.retain(it => (it.employer, it.year, it.code) != (employer, year, code))
       @payroll.push(ModelRow { employer, year, code, dollars: thousands * 1_000 })
-      @payroll.sort_by(it => (it.year, it.code))
+      @payroll.sort_by(it => (it.year, class_codes[it.code]))
     }
     :remove_payroll(employer, year, code) => {
       rows = @payroll.size
       @payroll.retain(it => (it.employer, it.year, it.code) != (employer, year, code))
-      expect rater.delete("{employer_paths[employer]}/payroll/{year}/c{code}").status()
-        == if @payroll.size < rows { 204 } else { 404 }
+      expect rater.delete(
+        "{employer_paths[employer]}/payroll/{year}/{class_codes[code].lower_ascii()}"
+      ).status() == if @payroll.size < rows { 204 } else { 404 }
     }
     :add_claim(employer, carrier, number, year, cents, month) => {
       body = json.object()
@@ -363,10 +373,11 @@ fn Figures.expect_in(self, sheet: Reply, file: Reply) {
 
   var csv_lines = List<Text>()
   for at, row in payroll {
-    expect sheet.text_at("payroll.{at}.class_code") == "C{row.code}"
+    code = class_codes[row.code]
+    expect sheet.text_at("payroll.{at}.class_code") == code
     expect sheet.text_at("payroll.{at}.payroll") == "{row.dollars}.00"
     losses = [10, 4, 6].map(tenths => in_dollars(row.dollars * tenths / 10))
-    csv_lines.push("{row.year},C{row.code},{row.dollars}.00,1.0000,0.4000,{losses.join(",")},,")
+    csv_lines.push("{row.year},{code},{row.dollars}.00,1.0000,0.4000,{losses.join(",")},,")
   }
 
   for at, row in claims {
@@ -507,7 +518,9 @@ test "each kind of edit agrees with the model" {
     :remove_claim(0),
     :put_payroll(1, 2025, 0, 0),
     :remove_payroll(0, 2023, 1),
+    :put_payroll(0, 2023, 2, 1),
     :remove_payroll(0, 2023, 0),
+    :put_payroll(0, 2023, 3, 1),
   ])
 }
 

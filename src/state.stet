@@ -34,6 +34,18 @@ pub type Year = Int where 1900 <= it <= 9997
 // with each change to the employer, its payroll, its claims or the names of their carriers.
 pub data Employer { name: Name, plan_id: Text, first_year: Year, revision: Int = 1 }
 
+// Two codes are one class if they have the same key, since a spreadsheet turns 0042 into 42.
+pub fn class_key(code: Str) -> Text { code.trim_start_chars("0") }
+
+pub data PayrollIndexes { class: store.Index<(Text, Int, Text)> }
+
+// It isn't a unique index, since older data may have two rows of one class, and wouldn't open.
+pub PayrollIndexes is store.Indexes<(Text, Int, Text), Exposure> {
+  fn add_keys(edit self, key: (Text, Int, Text), _row: Exposure) {
+    @class.add((key.0, key.1, class_key(key.2)))
+  }
+}
+
 pub data Carrier { name: Name }
 
 // Two carriers have the same name if they have the same key.
@@ -91,7 +103,8 @@ pub type State {
   pub plans: store.Table<Text, Plan> = store.Table(),
   pub employers: store.Table<Text, Employer> = store.Table(),
   // by employer, year and class code
-  pub payroll: store.Table<(Text, Int, Text), Exposure> = store.Table(),
+  pub payroll: store.Table<(Text, Int, Text), Exposure, store.InMemory, PayrollIndexes> =
+    store.Table(),
   pub carriers: store.Table<Text, Carrier, store.InMemory, CarrierIndexes> = store.Table(),
   // by employer and id
   pub claims: store.Table<(Text, Text), Claim, store.InMemory, ClaimIndexes> = store.Table(),
@@ -255,6 +268,13 @@ pub State is saved_state.Stored {
     )
     kept_names_free = tx.keeps_rule("a carrier's new name is its own", names_free)
     proved require kept_names_free
+
+    classes_free = payroll.all_changes(before.payroll, ((id, year, code), was, _) => {
+      was is not none or payroll.count_by(it => it.class, (id, year, class_key(code))) == 1
+    })
+
+    kept_classes_free = tx.keeps_rule("a new payroll row's class is its own", classes_free)
+    proved require kept_classes_free
 
     dates_in_time = claims.all_new_values(
       before.claims,

@@ -92,6 +92,21 @@ test "a carrier can't be renamed to another's name, even one that they already s
   }
 }
 
+fn enter_payroll(edit state: State, year: Int, code: Str) {
+  state.payroll.put(("acme", year, code), Exposure { ..exposure, payroll: 1 })
+  state.mark_changed("acme")
+}
+
+test "a new payroll row can't be of another's class, though old ones may share one" {
+  var before = sample_state()
+  before.payroll.insert(("acme", 1970, "42"), exposure)
+  before.payroll.insert(("acme", 1970, "0042"), exposure)
+  expect broken_from(before, state => enter_payroll(edit state, 1970, "42")) is none
+  expect broken_from(before, state => enter_payroll(edit state, 1969, "042")) is none
+  expect broken_from(before, state => enter_payroll(edit state, 1970, "042"))
+    == "a new payroll row's class is its own"
+}
+
 fn limit_losses(edit state: State, limit: Money) {
   _ = state.plans.update("plan", it => {
     it.loss_limit = limit
