@@ -66,6 +66,9 @@ None.
 - An employer can have 5,000 payroll rows and 50,000 claims, counting every year. One more gets 409.
 - A class code is 1 to 10 letters or digits, and is kept in capitals. It has one row for each year,
   and entering it again replaces that row.
+- A new row gets 409 `class_taken`, with the saved code in the message, if that employer and year have
+  a row whose code differs only in leading zeros. Rows that were saved like that before this rule all
+  count, and each is replaced or deleted by its own code.
 - A carrier's claim number names one claim across all employers, whatever its case. It's 1 to 64
   ASCII characters, with no spaces.
 - A carrier can't add a claim.

@@ -87,6 +87,8 @@ These guard against a wrong mod:
 - Raters see a `version` on each claim. A change that sends it back gets 409 `claim_changed` if the
   claim has changed since, so read it again. A change without one isn't checked, so a page that
   sends back every field should send that too.
+- A new payroll row gets 409 `class_taken` if that year has one whose code differs only in leading
+  zeros, as 42 does from 0042. Such a pair that's already saved still counts twice, so delete one.
 - A worksheet's `years_without_payroll` names the years of its period that have no payroll. The mod
   is still given, so check those before you rely on it.
 - A carrier can't be added under another's name, or renamed to it, ignoring the case of ASCII letters

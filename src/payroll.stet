@@ -7,7 +7,7 @@ import server/verbs { Verbs }
 import ./figures { LossRate, Money, Ratio }
 import ./losses { Exposure }
 import ./paging { Page, Wanted }
-import ./state { database, Year }
+import ./state { class_key, database, State, Year }
 
 pub fn add_routes(edit router: http.Router<Text>) {
   router.read("GET /employers/:id/payroll", list)
@@ -33,6 +33,16 @@ fn reply(year: Int, class_code: Str, exposure: Exposure) -> RowReply {
   RowReply { year, class_code, payroll, expected_loss_rate, discount_ratio }
 }
 
+// Refuses a new row whose code differs from a saved one's only in leading zeros.
+fn check_class(state: State, id: Str, year: Int, code: Str) {
+  rows = state.payroll.all_with_key(it => it.class, (id, year, class_key(code))).keys()
+  (_, _, taken) = rows.first() else return
+
+  // A plain message can't hold text. A code is only letters and digits, so it's safe in the log.
+  message = error.any_text("this class already has a row for that year, under the code {taken}")
+  fail error.conflict(message, code: "class_taken")
+}
+
 fn list(_: SignedIn<Text>, request: Request, id: Str, wanted: Wanted) -> Page<RowReply> {
   database.read(request, state => {
     _ = error.found(state.employers.get(id))
@@ -56,7 +66,9 @@ fn put(
   code = class_code.upper_ascii()
   database.write(request, caller, (state, _) => {
     _ = error.found(state.employers.get(id))
-    if state.payroll.get((id, year, code)) != exposure {
+    saved = state.payroll.get((id, year, code))
+    if saved is none { check_class(state, id, year, code) }
+    if saved != exposure {
       state.payroll.put((id, year, code), exposure)
       state.mark_changed(id)
     }
