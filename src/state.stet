@@ -9,6 +9,7 @@ import ./losses { Exposure, Loss, Terms }
 import ./plan { Bands }
 import ./rating { max_claims, max_payroll_rows }
 import ./valuation
+import ./years
 
 pub type Name = Text
   where not it.is_blank() and it.char_count() <= 200, "must be 1 to 200 characters"
@@ -283,6 +284,15 @@ pub State is saved_state.Stored {
     )
     kept_dates_in_time = tx.keeps_rule("a claim isn't dated after tomorrow", dates_in_time)
     proved require kept_dates_in_time
+
+    latest_year = years.latest(tx.now)
+    years_in_time = claims.all_new_values(before.claims, it => it.year, year => year <= latest_year)
+      and payroll.all_changes(
+        before.payroll,
+        ((_, year, _), was, _) => was is not none or year <= latest_year,
+      )
+    kept_years_in_time = tx.keeps_rule("nothing is given a year after next year", years_in_time)
+    proved require kept_years_in_time
 
     // So a rater who sends the version that they read has seen every change to the claim.
     versions_count = claims.all_changes(before.claims, (_, was, now) => match (was, now) {

@@ -23,7 +23,8 @@ fn sample_state() -> State {
 fn broken_by(make_edit: fn(edit State)) -> Text? { broken_from(sample_state(), make_edit) }
 
 fn broken_from(before: State, make_edit: fn(edit State)) -> Text? {
-  var after = copy before, tx = saved_state.fake_tx("ann", Moment.epoch())
+  now = time.parse("2027-01-07T00:00:00Z") else panic("it's a time")
+  var after = copy before, tx = saved_state.fake_tx("ann", now)
   make_edit(edit after)
   saved_state.run_rules(before, after, edit tx)
   tx.broken_rule.map(rule => "{rule.text()}")
@@ -99,11 +100,11 @@ fn enter_payroll(edit state: State, year: Int, code: Str) {
 
 test "a new payroll row can't be of another's class, though old ones may share one" {
   var before = sample_state()
-  before.payroll.insert(("acme", 1970, "42"), exposure)
-  before.payroll.insert(("acme", 1970, "0042"), exposure)
-  expect broken_from(before, state => enter_payroll(edit state, 1970, "42")) is none
-  expect broken_from(before, state => enter_payroll(edit state, 1969, "042")) is none
-  expect broken_from(before, state => enter_payroll(edit state, 1970, "042"))
+  before.payroll.insert(("acme", 2024, "42"), exposure)
+  before.payroll.insert(("acme", 2024, "0042"), exposure)
+  expect broken_from(before, state => enter_payroll(edit state, 2024, "42")) is none
+  expect broken_from(before, state => enter_payroll(edit state, 2025, "042")) is none
+  expect broken_from(before, state => enter_payroll(edit state, 2024, "042"))
     == "a new payroll row's class is its own"
 }
 
@@ -125,9 +126,22 @@ fn date_claim(edit state: State, date: Str) {
 }
 
 test "no claim is given a date after tomorrow" {
-  expect broken_by(state => date_claim(edit state, "1970-01-02")) is none
-  expect broken_by(state => date_claim(edit state, "1970-01-03"))
+  expect broken_by(state => date_claim(edit state, "2027-01-08")) is none
+  expect broken_by(state => date_claim(edit state, "2027-01-09"))
     == "a claim isn't dated after tomorrow"
+}
+
+test "no claim or new payroll row is given a year after next year, but one may keep it" {
+  var before = sample_state()
+  mistyped = Claim { ..claim_of("mutual", 1), year: 2042 }
+  before.claims.insert(("acme", "1"), mistyped)
+  before.payroll.insert(("acme", 2042, "0"), exposure)
+  for (year, is_broken) in [(2028, false), (2029, true), (2042, false)] {
+    broken: Text? = if is_broken { "nothing is given a year after next year" } else { none }
+    row = Claim { ..mistyped, year: Year(year), reported_value: 1 }
+    expect broken_from(before, state => state.save_claim("acme", "1", row)) == broken
+    expect broken_from(before, state => enter_payroll(edit state, year, "0")) == broken
+  }
 }
 
 test "a claim's version starts at 1, and rises by one with each change" {
@@ -149,19 +163,19 @@ test "a claim's version starts at 1, and rises by one with each change" {
 test "a correction stands until its claim's date changes, and no longer" {
   corrected = Claim {
     ..claim_of("mutual", 0),
-    valued_on: Date.parse("1969-10-31"),
+    valued_on: Date.parse("2026-10-31"),
     is_corrected: true,
   }
 
   var before = sample_state()
   before.claims.put(("acme", "0"), corrected)
   for (date, is_corrected, is_broken) in [
-    ("1969-10-31", true, false),
-    ("1969-10-31", false, true),
-    ("1969-11-30", true, true),
-    ("1969-11-30", false, false),
+    ("2026-10-31", true, false),
+    ("2026-10-31", false, true),
+    ("2026-11-30", true, true),
+    ("2026-11-30", false, false),
   ] {
-    row = Claim { ..corrected, year: 1969, valued_on: Date.parse(date), is_corrected }
+    row = Claim { ..corrected, valued_on: Date.parse(date), is_corrected }
     expect broken_from(before, state => state.save_claim("acme", "0", row))
       == if is_broken { "a correction stands until its claim's date changes" } else { none }
   }
