@@ -52,6 +52,12 @@ None.
   its figure, or "none", in the mod's column.
 - An employer's experience period is the three policy years from its `first_year`. Payroll and claims
   of other years are kept but not counted, and the worksheet says how many there are.
+- Giving a claim or a new payroll row a year before 1900, or after next year in UTC, gets 400 naming
+  `year`. One that's already saved with a later year can keep it, and can be changed, revised or
+  deleted.
+- Entering payroll under a bad year or class code gets 400, with the field and its rule. Deleting under
+  one gets 404. A path that can't be read at all, as with an empty part, `..` or a control character,
+  is refused without naming a field.
 - A worksheet lists payroll by year and class code, and claims by year and then as they were entered.
 - `years_without_payroll` lists, rising, the years of the period that have no row with payroll above
   0, whatever its rate. The mod is still given. The CSV has them directly above the mod, as

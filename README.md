@@ -89,6 +89,9 @@ These guard against a wrong mod:
   sends back every field should send that too.
 - A new payroll row gets 409 `class_taken` if that year has one whose code differs only in leading
   zeros, as 42 does from 0042. Such a pair that's already saved still counts twice, so delete one.
+- A claim or a new payroll row can't be given a year after next year. Other wrong years aren't
+  caught: a claim that's entered in 2014 for 2024 drops out of the mod, and shows only in the
+  worksheet's `claims_outside_period`.
 - A worksheet's `years_without_payroll` names the years of its period that have no payroll. The mod
   is still given, so check those before you rely on it.
 - A carrier can't be added under another's name, or renamed to it, ignoring the case of ASCII letters

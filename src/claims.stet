@@ -7,8 +7,9 @@ import server/http { Created, Reply, Request, Response, SignedIn }
 import server/verbs { Verbs }
 import ./figures { Money }
 import ./paging { Page, Wanted }
-import ./state { Claim, ClaimNumber, database, State, Year }
+import ./state { Claim, ClaimNumber, database, State }
 import ./valuation
+import ./years
 
 pub fn add_routes(edit router: http.Router<Text>) {
   router.read("GET /employers/:id/claims", list)
@@ -20,7 +21,7 @@ pub fn add_routes(edit router: http.Router<Text>) {
 pub data ClaimFields is Json {
   carrier_id: Text,
   number: ClaimNumber,
-  year: Year,
+  year: Int,  // `save` checks it, since the latest that's allowed depends on the date.
   reported_value: Money,
   valued_on: Date?,
   medical_only: Bool?,  // Null means false.
@@ -58,7 +59,7 @@ pub fn save(
   row = Claim {
     carrier_id,
     number,
-    year,
+    year: years.parse(year, now),
     reported_value,
     valued_on,
     medical_only: medical_only else false,
@@ -68,6 +69,7 @@ pub fn save(
   _ = error.check_field("carrier_id", state.carriers.get(carrier_id), "isn't a carrier")
 
   saved = state.claims.get((employer_id, id))
+  if row.year != saved?.year { years.check_new(row.year, now) }
 
   // A date that's kept isn't checked again, since the clock may have been set back.
   if valued_on != saved?.valued_on { valuation.check_date(valued_on, now) }

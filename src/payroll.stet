@@ -8,10 +8,11 @@ import ./figures { LossRate, Money, Ratio }
 import ./losses { Exposure }
 import ./paging { Page, Wanted }
 import ./state { class_key, database, State, Year }
+import ./years
 
 pub fn add_routes(edit router: http.Router<Text>) {
   router.read("GET /employers/:id/payroll", list)
-  router.write("PUT /employers/:id/payroll/:year/:class_code", put)
+  router.write("PUT /employers/:id/payroll/:year*/:class_code*", put)
   router.write("DELETE /employers/:id/payroll/:year/:class_code", remove)
 }
 
@@ -53,27 +54,37 @@ fn list(_: SignedIn<Text>, request: Request, id: Str, wanted: Wanted) -> Page<Ro
   })
 }
 
+// It reads the year and the code itself, since a path that doesn't fit its type would get 404.
 fn put(
   caller: SignedIn<Text>,
   request: Request,
   id: Str,
-  year: Year,
-  class_code: ClassCode,
+  year: http.WithSlashes,
+  class_code: http.WithSlashes,
   fields: RowFields,
 ) -> Response {
   RowFields { payroll, expected_loss_rate, discount_ratio } = fields
   exposure = Exposure { payroll, expected_loss_rate, discount_ratio }
-  code = class_code.upper_ascii()
-  database.write(request, caller, (state, _) => {
+  database.write(request, caller, (state, tx) => {
+    policy_year = years.parse(year.text.to_int(), tx.now)
+    code = error.check_field(
+      "class_code",
+      ClassCode.of(class_code.text),
+      "must be 1 to 10 letters or digits",
+    ).upper_ascii()
     _ = error.found(state.employers.get(id))
-    saved = state.payroll.get((id, year, code))
-    if saved is none { check_class(state, id, year, code) }
+    saved = state.payroll.get((id, policy_year, code))
+    if saved is none {
+      years.check_new(policy_year, tx.now)
+      check_class(state, id, policy_year, code)
+    }
+
     if saved != exposure {
-      state.payroll.put((id, year, code), exposure)
+      state.payroll.put((id, policy_year, code), exposure)
       state.mark_changed(id)
     }
 
-    http.json_of(200, reply(year, code, exposure))
+    http.json_of(200, reply(policy_year, code, exposure))
   })
 }
 

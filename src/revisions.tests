@@ -276,7 +276,7 @@ test "a carrier can't tell that another has a claim" {
         }
       }
     },
-    except: ["PUT /employers/:id/payroll/:year/:class_code"],
+    except: ["PUT /employers/:id/payroll/:year*/:class_code*"],
   )
 }
 

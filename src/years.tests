@@ -20,7 +20,7 @@ test "a claim's year may be next year, and no later" {
     office = open_office()
     Office { admin, carrier_id, acme, .. } = office
     path = office.enter_one_claim()
-    for year in [2042, 2029] {
+    for year in [2042, 2029, 24, 20244] {
       expect_refusal(admin.patch(path, "\{\"year\":{year}}"), "year", "1900 to 2028")
     }
 
