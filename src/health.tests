@@ -1,5 +1,7 @@
-import server/scenarios { anonymous, becomes_true, consistently, set_disk_fault, wait }
-import ./scenes { claim_of, open_office, with_server }
+import server/scenarios {
+  DiskFault, Reply, TestClient, anonymous, becomes_true, consistently, set_disk_fault, wait,
+}
+import ./scenes { claim_of, Office, open_office, with_server }
 
 with scenarios
 
@@ -41,5 +43,53 @@ test "a request that's refused for its own fault leaves /healthz ok" {
         .status()
       == 409
     expect consistently(5s, is_ok)
+  })
+}
+
+// Changes reach the store in different ways, as some are made by the library's own code.
+type Change = revision | claim | payroll | plan | carrier | key | rater | password | login | logout
+
+fn send(change: Change, office: Office, script: TestClient) -> Reply {
+  Office { admin, carrier_id, acme, .. } = office
+  match change {
+    :revision => scenes.revise(script, "WC-1", 265_000)
+    :claim => admin.post("{acme}/claims", claim_of(carrier_id, "WC-2", 1))
+    :payroll => admin.delete("{acme}/payroll/2024/8810")
+    :plan => office.change_plan(`{"split_point":5000}`)
+    :carrier => scenes.rename_carrier(admin, carrier_id, "Mutual West")
+    :key => scenes.add_key(admin, carrier_id)
+    :rater => admin.post("/raters", `{"name":"ann","password":"ann password"}`)
+    :password =>
+      admin.post("/password", `{"password":"admin password","new_password":"another password"}`)
+    :login => anonymous().post("/login", `{"name":"admin","password":"admin password"}`)
+    :logout => admin.post("/logout", "")
+  }
+}
+
+test "whichever change can't be saved, /healthz fails for as long as the disk does" {
+  (change, fault) = (each(Change.all), each(DiskFault.full, DiskFault.error))
+  with_server(() => {
+    office = open_office()
+    _ = office.enter_one_claim()
+    script = office.script()
+    set_disk_fault(fault)
+
+    // A full disk's reserve lets a few small changes through.
+    if send(change, office, script).status() < 300 {
+      expect fault is :full and consistently(2s, is_ok)
+      return
+    }
+
+    for pause in [1s, 29s, 5m] {
+      wait(pause)
+      expect not is_ok()
+      expect office.worksheet().text_at("mod") == "0.86"
+    }
+
+    set_disk_fault(:ok)
+    wait(59s)
+    expect is_ok()
+    expect office.worksheet().text_at("mod") == "0.86"
+    expect send(change, office, script).status() < 300
   })
 }
