@@ -113,6 +113,12 @@ None.
   `computed_at`.
 - A rater can have 100 event streams open. One who is removed or signs out may get events, which
   have no figures, for 30 seconds more.
+- Within a second of a change being refused because it can't be saved, `/healthz` gets 503. That
+  includes a login, and a change for which memory is too full. From 30 seconds after the last refusal,
+  the service tries a small save of its own every 30 seconds, and says "ok" once one succeeds.
+  Worksheets can be read throughout.
+- A change that fails for another reason, as when the service is busy, brings on one such trial at
+  once, and `/healthz` gets 503 only if that fails. A 4xx never affects it.
 - Plans and employers can't be deleted.
 - `ADMIN_ROLE` is a whole number from 1 to 100, and 1 if unset. It's the `role` of the admin whom a
   new `ADMIN_NAME` adds, and changes no existing account. Any other value, even an empty one, stops

@@ -103,6 +103,10 @@ keys and its claims, so its scripts need no change, and its employers' worksheet
 name. A rename never merges two carriers. Other writes wait for it, about 0.3 s if the carrier has
 claims with 50,000 employers.
 
+`/healthz` gets 503 once a change has been refused because it can't be saved, as when the disk is full
+or the data folder has been moved. It says "ok" again within a minute of saving working, with no
+restart. It learns of trouble only from a refused change, so a service that nobody writes to says "ok".
+
 An earlier release won't start on data that has a field that it doesn't know, such as a loss limit or
 a claim's date, so keep a backup if you may need to go back.
 

@@ -73,13 +73,7 @@ test "whichever change can't be saved, /healthz fails for as long as the disk do
     _ = office.enter_one_claim()
     script = office.script()
     set_disk_fault(fault)
-
-    // A full disk's reserve lets a few small changes through.
-    if send(change, office, script).status() < 300 {
-      expect fault is :full and consistently(2s, is_ok)
-      return
-    }
-
+    expect send(change, office, script).status() == if fault is :full { 507 } else { 503 }
     for pause in [1s, 29s, 5m] {
       wait(pause)
       expect not is_ok()
@@ -92,4 +86,29 @@ test "whichever change can't be saved, /healthz fails for as long as the disk do
     expect office.worksheet().text_at("mod") == "0.86"
     expect send(change, office, script).status() < 300
   })
+}
+
+test "a doubt asks for one trial at once, and doesn't fail the check by itself" {
+  var status = SaveStatus()
+  now = Clock.monotonic()
+  expect not status.start_trial(now)
+  status.note_doubt()
+  expect status.works() and status.start_trial(now)
+  expect not status.start_trial(now)
+}
+
+test "a trial ends only a refusal that's 30 seconds old" {
+  var status = SaveStatus()
+  now = Clock.monotonic()
+  status.note_refusal(now)
+  status.note_doubt()
+  expect not status.start_trial(now + 29s)
+  expect status.start_trial(now + 30s)
+
+  status.note_refusal(now + 31s)
+  status.note_success(now + 30s)
+  expect not status.works()
+  expect status.start_trial(now + 61s)
+  status.note_success(now + 61s)
+  expect status.works()
 }

@@ -12,6 +12,7 @@ import ./accounts
 import ./carriers
 import ./claims
 import ./employers
+import ./health
 import ./payroll
 import ./plans
 import ./revisions
@@ -27,7 +28,7 @@ fn add_routes(edit router: http.Router<Text>) {
   claims.add_routes(edit router)
   revisions.add_routes(edit router)
   worksheets.add_routes(edit router)
-  router.health("/healthz", () => true)
+  health.add_routes(edit router)
 }
 
 fn sign_in(request: http.SignInRequest) -> auth.SignIn<Text> {
@@ -54,7 +55,7 @@ fn main() {
 
   // Check the settings first, since opening the data may upgrade it, and that can't be undone.
   http_config.validate(host)
-  with saved_state.Store = database.open() {
+  with saved_state.Store = database.open(), health.Saving = health.SaveStatus() {
     members.add_admin_from_env("ADMIN_NAME", "ADMIN_PASSWORD", database, role)
     cores.each(config.core_count(port), _ => {
       http.serve(
@@ -62,7 +63,7 @@ fn main() {
         port,
         http_config,
         sign_in,
-        http.coded_errors,
+        health.errors,
         add_routes,
         store: database.upkeep(),
       )

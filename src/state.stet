@@ -109,6 +109,8 @@ pub type State {
   pub carriers: store.Table<Text, Carrier, store.InMemory, CarrierIndexes> = store.Table(),
   // by employer and id
   pub claims: store.Table<(Text, Text), Claim, store.InMemory, ClaimIndexes> = store.Table(),
+  // It only gives health.stet something to save.
+  pub trial_saves: Int = 0,
 }
 
 pub State is store.Tables
@@ -203,7 +205,7 @@ pub State is saved_state.Stored {
 
   fn rules(before: State, after: State, edit tx: Tx) {
     // A new table won't compile until it's listed here.
-    State { plans, employers, payroll, carriers, claims } = after
+    State { plans, employers, payroll, carriers, claims, trial_saves: _ } = after
 
     // These three are what keeps a cached worksheet from going stale, so they're proved for every
     // route. A table that worksheets come to read needs a line here, and one in
