@@ -140,6 +140,19 @@ try:
 
     timed("12 revisions, each read back", lambda: in_parallel(revise_and_read, list(claims)[:12], threads=4))
 
+    def correct_a_claim():
+        row = call(admin, "GET", f"{path}/claims")["items"][-1]
+        claims[row["number"]] = "0.02"
+        change = {"reported_value": "0.02", "version": row["version"]}
+        call(admin, "PATCH", f"{path}/claims/{row['id']}", change)
+        assert call(admin, "PATCH", f"{path}/claims/{row['id']}", change, 409)["error"] == "claim_changed"
+        report = {"number": row["number"], "reported_value": "1", "valued_on": row["valued_on"]}
+        assert call(key, "POST", "/revisions", report, 409)["error"] == "outdated"
+
+    timed("a correction, and two old copies", correct_a_claim)
+    refused = timed("a class again", lambda: call(admin, "PUT", f"{path}/payroll/2023/42", payroll["0000000042"], 409))
+    assert refused["error"] == "class_taken"
+
     renamed = "𝄢" * 200
     timed("renaming its carrier", lambda: call(admin, "PATCH", f"/carriers/{carrier_id}", {"name": renamed}))
     assert {line["carrier"] for line in call(admin, "GET", f"{path}/worksheet")["claims"]} == {renamed}

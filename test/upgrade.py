@@ -1,11 +1,14 @@
 #!/usr/bin/env python3
 """Starts the built server on data that earlier releases saved, so don't write it again with a later one.
 
-Both folders have README.md's plan, and Acme with 2,500,000 of payroll in each of its years.
+All three folders have README.md's plan, and Acme with 2,500,000 of payroll in each of its years.
 - old_data/ is from before dated claims. Two carriers are both named Mutual, and each has a key and a
   claim WC-1 of 65,000.
 - data_before_limits/ is from before loss limits. It has WC-1 of 2,000,000, with a date, and WC-2 of
   20,000.
+- data_before_versions/ is from before claims had versions. Acme also has classes 0042 and 42 for 2024,
+  WC-1 of 65,000, and both WC-2 and a payroll row of 2042. Bolt has WC-3, which was valued on 2026-10-31
+  and then corrected by a rater.
 
 This isn't a scene, since those can't check a real password hash.
 """
@@ -14,6 +17,7 @@ import contextlib, http.client, json, os, pathlib, shutil, subprocess
 ADMIN = {"name": "admin", "password": "admin password"}
 CHIEF = {"name": "chief", "password": "chief password"}
 KEYS = ["key_3bf92e2d8e4117e3d718e1953588be3e", "key_35ad5d7a44358e9edcdb6fa15fb27e1c"]
+KEY_BEFORE_VERSIONS = "key_462d4075be5b1b53cb1fb54f0fc23e35"
 
 
 @contextlib.contextmanager
@@ -128,3 +132,32 @@ with server(ADMIN):
 with server(ADMIN):
     sheet = call(admin, "GET", f"{acme}/worksheet")
     assert (sheet["mod_before_maximum"], sheet["mod"]) == ("1.04", "1.00")
+
+shutil.rmtree("data")
+shutil.copytree(old_data.with_name("data_before_versions"), "data")
+
+with server(ADMIN):
+    admin = call(None, "POST", "/login", ADMIN)["token"]
+    acme = "/employers/" + call(admin, "GET", "/employers")["items"][0]["id"]
+    assert call(admin, "GET", f"{acme}/worksheet")["mod"] == "0.75"
+    claims = call(admin, "GET", f"{acme}/claims")["items"]
+    assert [row["version"] for row in claims] == [1, 1]
+
+    # Each of a class's two rows can be replaced or deleted, but it gets no third.
+    row = {"payroll": 1000, "expected_loss_rate": 1, "discount_ratio": 0.4}
+    call(admin, "PUT", f"{acme}/payroll/2024/42", row)
+    call(admin, "PUT", f"{acme}/payroll/2024/0042", row)
+    assert call(admin, "PUT", f"{acme}/payroll/2024/042", row, 409)["error"] == "class_taken"
+    call(admin, "DELETE", f"{acme}/payroll/2024/42", status=204)
+    assert "0042" in call(admin, "PUT", f"{acme}/payroll/2024/42", row, 409)["message"]
+
+    # What has the year 2042 can keep it.
+    call(KEY_BEFORE_VERSIONS, "POST", "/revisions", {"number": "WC-2", "reported_value": 2000})
+    changed = call(admin, "PATCH", f"{acme}/claims/" + claims[1]["id"], {"reported_value": 3000, "version": 2})
+    assert (changed["year"], changed["reported_value"], changed["version"]) == (2042, 3000, 3)
+    call(admin, "PUT", f"{acme}/payroll/2042/8810", row)
+    call(admin, "DELETE", f"{acme}/payroll/2042/8810", status=204)
+
+    # A correction that the earlier release saved doesn't hold back a report.
+    report = {"number": "WC-3", "reported_value": 65000, "valued_on": "2026-10-31"}
+    call(KEY_BEFORE_VERSIONS, "POST", "/revisions", report)
