@@ -78,6 +78,9 @@ as `?from=`. A script that retries should send an `Idempotency-Key` header. Two 
 that overlap may finish in either order, so keep the one with the higher `version`, comparing
 `employer` and then `plan`.
 
+A revision that leaves `medical_only` out keeps the claim's mark, so a script must send false to
+clear it.
+
 These guard against a wrong mod:
 - A revision whose `valued_on` (YYYY-MM-DD) is before its claim's gets 409 `outdated`. One with no
   date is always accepted, so a script should send the date.
@@ -110,6 +113,9 @@ restart. It learns of trouble only from a refused change, so a service that nobo
 An earlier release won't start on data that has a field that it doesn't know, such as a loss limit or
 a claim's date, so keep a backup if you may need to go back.
 
+Restoring a backup brings back the keys that were revoked and the raters who were removed since it was
+made, with their sessions. Revoke and remove them again before you let anyone in.
+
 ## Replacing an admin
 
 An admin can remove only one whose `role` is lower. `ADMIN_ROLE` sets the role of a new admin, from 1
@@ -124,6 +130,8 @@ to 100, and is 1 if unset. Go up one at a time, since nobody can remove an admin
    doesn't bring them back.
 4. The carriers' keys that they made, and the raters that they added, still work. If they may have
    kept a key, give that carrier a new one, and revoke the old by `DELETE /carriers/:id/keys/:key_id`.
+5. A removed admin may know the passwords of the raters that they added. Have those raters change
+   them by `POST /password`, or remove them and add them again.
 
 ## What's checked
 
@@ -163,19 +171,28 @@ So nobody who asks after a revision is saved gets a worksheet from before it, as
 returns what was put in it, and a read sees every saved change. Those two are up to the library, and
 only tested here. That the CSV is made from the worksheet that was found is only tested too.
 
-Restoring a backup takes versions back, and they're then used again for other figures. So reload any
-open worksheets after a restore.
+Restoring a backup takes versions back, and they're then used again for other figures. That goes for
+claims' versions too, so reload any open worksheets and claims after a restore.
 
-**Proved about carriers' revisions** (src/revisions.stet):
+**Proved about carriers' revisions** (src/revisions.stet, src/proofs/revisions.stet):
 - A revision is accepted if the carrier has a claim with that number, and the revision's date, if it
-  has one, is neither before the claim's nor after tomorrow. That claim then has the new value, and
-  any new date or medical-only mark.
+  has one, is neither before the claim's nor after tomorrow, nor the date of a corrected claim. That
+  claim then has the new value, and any new date or medical-only mark.
+- A claim is corrected once a rater or an undated revision changes its value or mark and keeps its
+  date. No revision with that date then changes it.
 - Nothing else changes in any plan, employer, payroll row, carrier or claim, apart from that
-  employer's `version`.
+  claim's `version` and its employer's, and whether the claim is corrected.
 - Any other revision is refused, and changes nothing.
 - No revision clears a claim's date or moves it back.
 - The reply or refusal tells a carrier nothing about any data but its own claims. How long it takes
   isn't covered.
+
+**Proved about a rater's change to a claim** (src/claims.stet):
+- One that gives a `version` is saved only if the claim has that version.
+- One that's refused changes nothing.
+
+That a good change is accepted, and that one which leaves the value and the mark alone doesn't make
+a claim corrected, are only tested.
 
 **Proved about renames** (src/carriers.stet, src/proofs/carriers.stet):
 - A carrier is refused a new name if another carrier has it. Otherwise it then has that name.
@@ -183,29 +200,35 @@ open worksheets after a restore.
 - A rename changes no mod, and nothing in any plan, employer, payroll row, claim or other carrier,
   apart from employers' `version`s.
 
-The proofs about revisions and renames cover the change itself, and not the request around it.
-Reading the request, finding the carrier from its key, each refusal's status and message, and a
-rename's reply are only tested. So is that a rename leaves the carrier's keys working, and other
-employers' worksheets in the cache. The server can also refuse a good request that's over its limits,
-such as a rename that takes more than 5 s of CPU, or rewrites more than 64 MiB of employers.
+The proofs about revisions, raters' changes and renames cover the change itself, and not the request
+around it. Reading the request, finding the carrier from its key, each refusal's status and message,
+and the replies to raters and admins are only tested. So is that a rename leaves the carrier's keys
+working, and other employers' worksheets in the cache. The server can also refuse a good request
+that's over its limits, such as a rename that takes more than 5 s of CPU, or rewrites more than 64
+MiB of employers.
 
 **Proved for every route** (src/state.stet):
 - An employer's plan and a claim's carrier exist.
 - No claim is given a date after tomorrow.
+- No claim or new payroll row is given a year after next year.
+- A new claim's `version` is 1, and any change to a claim raises it by one.
+- A corrected claim stays so until its date changes, and no longer.
+- No payroll row is added beside another of the same employer, year and class.
 - No plan is saved with a loss limit below its split point.
 - No carrier is added under another's name, or renamed to it.
 
-Which names count as the same, here and in a rename, is only tested. Every proof about saved data
-assumes that the library's store works as it says.
+Which names count as the same, here and in a rename, is only tested. So are which codes are one class,
+and which year is next year. Every proof about saved data assumes that the library's store works as
+it says.
 
 **Checked at run time:** the range of each figure as it comes in. Every change is also checked for a
 claim number that its carrier already has, and for too many payroll rows or claims.
 
 **Only tested,** besides what's named above: that a rater's edit saves what was sent, who may use
-each route, removing an admin, live events, that an acknowledged revision survives a crash, and
-revisions and renames that overlap with readers, other edits, crashes and disk faults.
+each route, removing an admin, live events, `/healthz`, that an acknowledged revision survives a
+crash, and changes that overlap with readers, other edits, crashes and disk faults.
 
 src/model.tests compares the JSON, the CSV and the events with a plain model after generated edits.
 test/largest.py runs the largest employer through the built server, and compares its worksheet with
 one worked out in fractions. test/upgrade.py starts the server on data that earlier releases saved,
-and expects the same mods.
+and expects the same mods. test/health.py moves the data folder away and back.

@@ -1,5 +1,8 @@
 # Reviews
 
+Points 1, 3, 10, 15 and 16 have since been settled, and NOTES.md has their rules. README.md warns of
+8, 11 and 14.
+
 ## 2027-01-07, at e42131f: no bug found
 
 ### What was tried
