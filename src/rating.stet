@@ -220,6 +220,7 @@ pub proof fn new_setting_never_raises_mod(
   prove every i in 0..claims.size {
     is_at_most(counted_losses(claims[i], new_terms), counted_losses(claims[i], terms))
   } by {
+    // A new limit or share can only lower what each claim counts for.
     new_setting_counts_for_less(claims[i], terms, new_terms)
   }
 
