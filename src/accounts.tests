@@ -97,6 +97,18 @@ test "any other ADMIN_ROLE stops the service, and is named" {
   )
 }
 
+test "logging out ends that session, and no other session or key" {
+  with_server(() => {
+    office = scenes.open_office()
+    _ = office.enter_one_claim()
+    (script, second) = (office.script(), scenes.log_in("admin"))
+    expect office.admin.post("/logout", "").status() == 204
+    expect office.worksheet().status() == 401
+    expect second.get("{office.acme}/worksheet").text_at("mod") == "0.86"
+    expect scenes.revise(script, "WC-1", 265_000).status() == 200
+  })
+}
+
 test "a rater can replace the password that the admin chose" {
   with_server(() => {
     _ = scenes.add_rater(scenes.log_in("admin"), "ann")

@@ -62,6 +62,20 @@ test "a carrier's claim number can be entered only once, for any employer" {
   })
 }
 
+test "a claim can't be changed or deleted under another employer's path" {
+  with_server(() => {
+    office = open_office()
+    Office { admin, plan_id, acme, .. } = office
+    _ = office.enter_one_claim()
+    id = admin.get("{acme}/claims").text_at("items.0.id")
+    elsewhere = "{add_employer(admin, "Bolt", plan_id)}/claims/{id}"
+    expect admin.patch(elsewhere, `{"reported_value":265000}`).status() == 404
+    expect admin.delete(elsewhere).status() == 404
+    expect admin.get("{acme}/claims").int_at("items.0.version") == 1
+    expect office.worksheet().text_at("mod") == "0.86"
+  })
+}
+
 test "when the same claim is entered twice at once, it's saved once" {
   with_server(() => {
     Office { admin, carrier_id, acme, .. } = open_office()
@@ -129,6 +143,42 @@ test "a claim's version starts at 1, and a change can't choose it" {
     ] {
       expect (change, Int(admin.patch(path, change).status())) == (change, status)
       expect admin.get("{acme}/claims").int_at("items.0.version") == version
+    }
+  })
+}
+
+test "a change that's repeated with its idempotency key gets its first reply, and isn't saved" {
+  with_server(() => {
+    office = open_office()
+    path = office.enter_one_claim()
+    rater = office.admin.with_header("Idempotency-Key", "monday")
+    change = `{"reported_value":115000,"version":1}`
+    first = rater.patch(path, change)
+    expect first.status() == 200 and first.int_at("version") == 2
+    expect scenes.revise(office.script(), "WC-1", 265_000).status() == 200
+
+    again = rater.patch(path, change)
+    expect again.status() == 200 and again.body == first.body
+    expect office.admin.get("{office.acme}/claims").int_at("items.0.version") == 3
+    expect office.worksheet().text_at("mod") == "1.06"
+
+    reused = rater.patch(path, `{"reported_value":165000,"version":1}`)
+    expect reused.status() == 409 and reused.text_at("error") == "key_reused"
+  })
+}
+
+test "a change is refused first for a bad value, then for its version, and then for its year" {
+  with_server(() => {
+    office = open_office()
+    path = office.enter_one_claim()
+    stale = office.admin.patch(path, `{"version":9,"year":2042}`)
+    expect stale.status() == 409 and stale.text_at("error") == "claim_changed"
+    for (change, field) in [
+      (`{"version":9,"reported_value":-1}`, "reported_value"),
+      (`{"version":1,"year":2042}`, "year"),
+    ] {
+      refused = office.admin.patch(path, change)
+      expect refused.status() == 400 and refused.text_at("field") == field
     }
   })
 }

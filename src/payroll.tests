@@ -34,6 +34,42 @@ test "a payroll row needs an employer, and figures that are in range" {
   })
 }
 
+// Each row's year and class code.
+fn rows_in(page: scenarios.Reply) -> List<Text> {
+  List.filled_by(page.int_at("items.size"), at => {
+    "{page.int_at("items.{at}.year")}/{page.text_at("items.{at}.class_code")}"
+  })
+}
+
+test "payroll is listed by year and class code, in pages of 1 to 200" {
+  with_server(() => {
+    office = open_office()
+    Office { admin, acme, .. } = office
+    _ = office.enter_one_claim()
+    for code in ["0042", "a1"] {
+      expect admin.put("{acme}/payroll/2024/{code}", payroll_of(1_000)).status() == 200
+    }
+
+    first = admin.get("{acme}/payroll?limit=3")
+    expect rows_in(first) == ["2023/8810", "2024/0042", "2024/8810"]
+    last = admin.get("{acme}/payroll?limit=3&from={first.text_at("next")}")
+    expect rows_in(last) == ["2024/A1", "2025/8810"] and last.json_at("next") == "null"
+    for (limit, status) in [(200, 200), (0, 400), (201, 400)] {
+      expect admin.get("{acme}/payroll?limit={limit}").status() == status
+    }
+  })
+}
+
+test "deleting payroll under a bad year or class code gets 404" {
+  with_server(() => {
+    office = open_office()
+    _ = office.enter_one_claim()
+    for row in ["24/8810", "2024/88-10"] {
+      expect office.admin.delete("{office.acme}/payroll/{row}").status() == 404
+    }
+  })
+}
+
 test "a class can't be entered again with more or fewer leading zeros" {
   with_server(() => {
     office = open_office()

@@ -1,3 +1,4 @@
+import json
 import tasks
 import server/scenarios { TestClient, anonymous, kill, start }
 import server/two_worlds
@@ -141,6 +142,32 @@ test "a report is refused once its value or mark is changed, until the claim's d
     expect admin.patch(path, `{"medical_only":true,"valued_on":"2026-10-31"}`).status() == 200
     expect script.post("/revisions", report).status() == 409
     expect office.worksheet().json_at("claims.0.medical_only") == "true"
+  })
+}
+
+test "a claim that's deleted and added again is new, so its old correction holds nothing back" {
+  with_server(() => {
+    office = open_office()
+    Office { admin, carrier_id, acme, .. } = office
+    path = office.enter_one_claim()
+    script = office.script()
+    expect revise_on(script, "WC-1", 65_000, "2026-10-31").status() == 200
+    expect admin.patch(path, `{"reported_value":265000}`).status() == 200
+    expect admin.delete(path).status() == 204
+    expect office.worksheet().text_at("mod") == "0.66"
+    expect revise_on(script, "WC-1", 65_000, "2026-10-31").status() == 404
+
+    body = json.object()
+      .put("carrier_id", carrier_id)
+      .put("number", "WC-1")
+      .put("year", 2024)
+      .put("reported_value", 265_000)
+      .put("valued_on", "2026-10-31")
+      .finish()
+    added = admin.post("{acme}/claims", body)
+    expect added.status() == 201 and added.int_at("version") == 1
+    expect revise_on(script, "WC-1", 65_000, "2026-10-31").status() == 200
+    expect office.worksheet().text_at("mod") == "0.86"
   })
 }
 
@@ -295,6 +322,24 @@ test "only a key that's still good can report a revision" {
     expect not admin.get(keys).contains(key.text_at("key"))
     expect admin.delete("{keys}/{admin.get(keys).text_at("items.0.id")}").status() == 204
     expect scenes.revise(script_with(key), "WC-1", 1).status() == 401
+  })
+}
+
+test "a key is revoked only under its own carrier's path, and that carrier's other key works on" {
+  with_server(() => {
+    office = open_office()
+    Office { admin, carrier_id, .. } = office
+    _ = office.enter_one_claim()
+    (first, second) = (add_key(admin, carrier_id), add_key(admin, carrier_id))
+    harbor = add_carrier(admin, "Harbor")
+    expect admin.delete("/carriers/{harbor}/keys/{first.text_at("id")}").status() == 404
+    expect scenes.revise(script_with(first), "WC-1", 115_000).status() == 200
+    expect office.worksheet().text_at("mod") == "0.91"
+
+    expect admin.delete("/carriers/{carrier_id}/keys/{first.text_at("id")}").status() == 204
+    expect scenes.revise(script_with(first), "WC-1", 165_000).status() == 401
+    expect scenes.revise(script_with(second), "WC-1", 265_000).status() == 200
+    expect office.worksheet().text_at("mod") == "1.06"
   })
 }
 

@@ -57,6 +57,15 @@ test "a date that's unreal, in another form or too far ahead gets 400 naming its
   })
 }
 
+test "a revision's date is checked before its claim is looked for" {
+  with_server(() => {
+    office = open_office()
+    _ = office.enter_one_claim()
+    refused = scenes.revise_on(office.script(), "WC-9", 1, "2999-01-01")
+    expect refused.status() == 400 and refused.text_at("field") == "valued_on"
+  })
+}
+
 test "a claim can still be corrected after the clock is set back past its date" {
   with_server(() => {
     office = open_office()

@@ -196,6 +196,28 @@ test "a carrier's new name shows in its employers' worksheets, and changes no cl
   })
 }
 
+test "an employer's or a plan's new name shows, and raises only its own part of the version" {
+  with_server(() => {
+    office = open_office()
+    _ = office.enter_one_claim()
+    first = office.worksheet()
+    expect office.admin.patch(office.acme, `{"name":"Acme Inc."}`).status() == 200
+    second = office.worksheet()
+    expect second.text_at("employer") == "Acme Inc."
+    expect second.int_at("version.employer") > first.int_at("version.employer")
+    expect second.int_at("version.plan") == first.int_at("version.plan")
+
+    expect office.change_plan(`{"name":"2028"}`).status() == 200
+    third = office.worksheet()
+    expect third.text_at("plan") == "2028" and third.text_at("mod") == "0.86"
+    expect third.int_at("version.employer") == second.int_at("version.employer")
+    expect third.int_at("version.plan") > second.int_at("version.plan")
+
+    file = office.admin.get("{office.acme}/worksheet.csv")
+    expect file.header("content-disposition").contains(`"Acme Inc. 2023-2025.csv"`)
+  })
+}
+
 test "an open worksheet hears of each change behind it, and of no other" {
   with_server(() => {
     office = open_office()
