@@ -295,16 +295,32 @@ test "a carrier can't tell that another has a claim" {
 
       expect scenes.revise(other, "WC-1", 1).status() == 404
       expect scenes.revise(other, "OWN-1", 1).status() == 200
-
-      // The search would try so many paths for this route that the test couldn't hold the replies.
-      for outsider in [other, anonymous()] {
-        for row in ["2024/8810", "2024/WC-1", "WC-1/8810"] {
-          expect outsider.put("{office.acme}/payroll/{row}", scenes.payroll_of(1)).status() == 401
-        }
-      }
     },
-    except: ["PUT /employers/:id/payroll/:year*/:class_code*"],
+    except: ["PUT /employers/:id/payroll/:year*/:class_code*"],  // The next test searches it.
   )
+}
+
+// The search tries every word of the scene in each of this route's three parameters. At some 50
+// words, its replies are more than a test can hold. So this scene repeats its names and figures.
+test "a carrier can't tell that another has a claim by entering payroll" {
+  set_time_limit(5m)
+  two_worlds.run(with_server, worlds => {
+    admin = scenes.log_in("admin")
+    plan = `{"name":"Acme","split_point":0,`
+      + `"bands":[{"expected_losses_from":0,"weighting":0,"ballast":0}]}`
+    acme = scenes.add_employer(admin, "Acme", admin.post("/plans", plan).text_at("id"))
+    carrier_id = add_carrier(admin, "Acme")
+    outsiders = [script_with(add_key(admin, add_carrier(admin, "Other"))), anonymous()]
+    _ = worlds.secretly(owner: admin, outsiders, () => {
+      admin.post("{acme}/claims", claim_of(carrier_id, "WC-1", 0))
+    })
+
+    for outsider in outsiders {
+      for row in ["2024/8810", "2024/WC-1", "WC-1/8810"] {
+        expect outsider.put("{acme}/payroll/{row}", scenes.payroll_of(1)).status() == 401
+      }
+    }
+  })
 }
 
 test "only a key that's still good can report a revision" {
