@@ -5,9 +5,10 @@ import json { Json }
 import time { Date }
 import server/http { Created, Reply, Request, Response, SignedIn }
 import server/verbs { Verbs }
+import ./claim_edits { claim_after, ClaimFields, fields_of }
 import ./figures { Money }
 import ./paging { Page, Wanted }
-import ./state { Claim, ClaimNumber, database, State }
+import ./state { Claim, database, State }
 import ./valuation
 import ./years
 
@@ -18,19 +19,11 @@ pub fn add_routes(edit router: http.Router<Text>) {
   router.write("DELETE /employers/:id/claims/:claim_id", remove)
 }
 
-pub data ClaimFields is Json {
-  carrier_id: Text,
-  number: ClaimNumber,
-  year: Int,  // `save` checks it, since the latest that's allowed depends on the date.
-  reported_value: Money,
-  valued_on: Date?,
-  medical_only: Bool?,  // Null means false.
-}
-
 // `version` is the one that the sender read, if they gave it.
-data ClaimChange is Json { fields: format.Flat<ClaimFields>, version: Int? }
+pub data ClaimChange is Json { fields: format.Flat<ClaimFields>, version: Int? }
 
-pub data ClaimReply {
+// It has the fields itself, since a page of claims takes a tenth longer to write through a Flat.
+data ClaimReply {
   id: Text,
   carrier_id: Text,
   number: Text,
@@ -48,59 +41,46 @@ fn reply(id: Str, row: Claim) -> ClaimReply {
   ClaimReply { id, carrier_id, number, year, reported_value, valued_on, medical_only, version }
 }
 
-pub fn save(
-  edit state: State,
-  employer_id: Str,
-  id: Str,
-  fields: ClaimFields,
-  now: Moment,
-) -> ClaimReply {
-  ClaimFields { carrier_id, number, year, reported_value, valued_on, medical_only } = fields
-  row = Claim {
-    carrier_id,
-    number,
-    year: years.parse(year, now),
-    reported_value,
-    valued_on,
-    medical_only: medical_only else false,
-  }
-
-  _ = error.found(state.employers.get(employer_id))
-  _ = error.check_field("carrier_id", state.carriers.get(carrier_id), "isn't a carrier")
-
-  saved = state.claims.get((employer_id, id))
-  if row.year != saved?.year { years.check_new(row.year, now) }
-
-  // A date that's kept isn't checked again, since the clock may have been set back.
-  if valued_on != saved?.valued_on { valuation.check_date(valued_on, now) }
-
-  if state.claims.has_conflict((employer_id, id), row) {
-    fail error.conflict("this carrier already has a claim with that number", code: "number_taken")
-  }
-
-  state.save_claim(employer_id, id, saved?.corrected_to(row) else row)
-  reply(id, state.claims.get((employer_id, id)) else panic("it was just saved"))
-}
-
-// Keep the whole change in here, since this is what the claims cover.
-fn apply_change(
+// Adds or changes a claim for a rater, and returns it as it's saved. Keep the whole change in here,
+// since this is what the claims cover.
+pub fn enter(
   edit state: State,
   employer_id: Str,
   id: Str,
   sent: ClaimChange,
   now: Moment,
-) -> ClaimReply {
+) -> Claim {
   claim if succeeds and sent.version is some(seen) {
     (old state).claims.row((employer_id, id))?.version == seen
   }
 
   claim if fails { identical(state, old state) }
 
-  if sent.version is some(seen) and state.claims.get((employer_id, id))?.version != seen {
+  saved = state.claims.get((employer_id, id))
+  if sent.version is some(seen) and saved?.version != seen {
     fail error.conflict("this claim has changed, so read it again", code: "claim_changed")
   }
 
-  save(edit state, employer_id, id, sent.fields.value, now)
+  fields = sent.fields.value
+  year = years.parse(fields.year, now)
+  _ = error.found(state.employers.get(employer_id))
+  _ = error.check_field("carrier_id", state.carriers.get(fields.carrier_id), "isn't a carrier")
+
+  // A year or a date that's kept isn't checked again, since the clock may have been set back.
+  if year != saved?.year { years.check_new(year, now) }
+  if fields.valued_on != saved?.valued_on { valuation.check_date(fields.valued_on, now) }
+
+  row = claim_after(saved, fields, :rater)
+  if state.claims.has_conflict((employer_id, id), row) {
+    fail error.conflict("this carrier already has a claim with that number", code: "number_taken")
+  }
+
+  claim_edits.save(edit state, employer_id, id, row)
+  row
+}
+
+fn unversioned(fields: ClaimFields) -> ClaimChange {
+  ClaimChange { fields: format.Flat(fields), version: none }
 }
 
 fn list(_: SignedIn<Text>, request: Request, id: Str, wanted: Wanted) -> Page<ClaimReply> {
@@ -113,7 +93,8 @@ fn list(_: SignedIn<Text>, request: Request, id: Str, wanted: Wanted) -> Page<Cl
 
 fn create(caller: SignedIn<Text>, request: Request, id: Str, fields: ClaimFields) -> Response {
   database.write(request, caller, (state, tx) => {
-    Created(save(edit state, id, tx.new_id(), fields, tx.now)).respond()
+    claim_id = tx.new_id()
+    Created(reply(claim_id, enter(edit state, id, claim_id, unversioned(fields), tx.now))).respond()
   })
 }
 
@@ -127,11 +108,9 @@ fn change(
   patch: http.Patch<ClaimChange>,
 ) -> Response {
   database.write(request, caller, (state, tx) => {
-    Claim { carrier_id, number, year, reported_value, valued_on, medical_only, .. } =
-      error.found(state.claims.get((id, claim_id)))
-    fields = ClaimFields { carrier_id, number, year, reported_value, valued_on, medical_only }
-    sent = patch.applied_to(ClaimChange { fields: format.Flat(fields), version: none })
-    http.json_of(200, apply_change(edit state, id, claim_id, sent, tx.now))
+    saved = error.found(state.claims.get((id, claim_id)))
+    sent = patch.applied_to(unversioned(fields_of(saved)))
+    http.json_of(200, reply(claim_id, enter(edit state, id, claim_id, sent, tx.now)))
   })
 }
 

@@ -8,7 +8,8 @@ import time { Date }
 import server/api_keys
 import server/http { Request, Response, SignedIn }
 import server/verbs { Verbs }
-import ./claims { ClaimFields }
+import ./claim_edits { claim_after, ClaimFields, fields_of, Source }
+import ./claims { ClaimChange }
 import ./figures { Money }
 import ./state { Claim, ClaimNumber, database, Employer, State }
 import ./valuation
@@ -102,16 +103,15 @@ fn revise(edit state: State, carrier_id: Str, revision: Revision, now: Moment) -
     else fail error.not_found("you have no claim with that number")
   if revision.valued_on is some(sent) { check_not_outdated(sent, row) }
 
-  changed = Claim {
-    ..row,
+  fields = ClaimFields {
+    ..fields_of(row),
     reported_value: revision.reported_value,
     valued_on: revision.valued_on else row.valued_on,
     medical_only: revision.medical_only else row.medical_only,
-    is_corrected: false,
   }
 
-  is_report = revision.valued_on is not none
-  state.save_claim(employer_id, id, if is_report { changed } else { row.corrected_to(changed) })
+  source: Source = if revision.valued_on is none { :undated_revision } else { :dated_revision }
+  claim_edits.save(edit state, employer_id, id, claim_after(row, fields, source))
   http.json_of(200, revision)
 }
 

@@ -65,7 +65,7 @@ pub type ClaimNumber = Text
 
 // `is_corrected` says that a rater or an undated revision has changed its value or its mark since
 // its date last changed. A report of that date is then older than what's saved. `version` rises
-// with each change to the claim.
+// with each change to the claim. claim_edits.stet works out both.
 pub data Claim {
   carrier_id: Text,
   number: ClaimNumber,
@@ -79,12 +79,6 @@ pub data Claim {
 
 pub fn Claim.loss(self) -> Loss {
   Loss { reported_value: @reported_value, medical_only: @medical_only }
-}
-
-// What to save when a rater or an undated revision changes this claim to `row`.
-pub fn Claim.corrected_to(self, row: Claim) -> Claim {
-  keeps_date = row.valued_on == @valued_on
-  Claim { ..row, is_corrected: keeps_date and (@is_corrected or row.loss() != @loss()) }
 }
 
 pub data ClaimIndexes {
@@ -132,16 +126,6 @@ pub fn State.version_of(self, employer_id: Str) -> Version? {
 pub fn State.mark_changed(edit self, employer_id: Str) {
   is_found = @employers.update(employer_id, employer => { employer.revision += 1 })
   if not is_found { panic("a row's employer exists") }
-}
-
-// Saves `row` as the claim's next version, whatever version it has. Saving a claim just as it was
-// changes nothing, so its employer's worksheet is kept.
-pub fn State.save_claim(edit self, employer_id: Str, id: Str, row: Claim) {
-  saved = @claims.get((employer_id, id))
-  version = saved?.version else 0
-  if saved == (Claim { ..row, version }) { return }
-  @claims.put((employer_id, id), Claim { ..row, version: version + 1 })
-  @mark_changed(employer_id)
 }
 
 // The employers that have a claim with this carrier. It asks about each employer, since a large

@@ -1,5 +1,6 @@
 // These tests break each rule in `State.rules` on purpose. The routes never do, so nothing else
 // would notice if a rule were weakened or removed.
+import ./claim_edits
 import ./plan { Band }
 
 const exposure = Exposure { payroll: 1_000, expected_loss_rate: 1, discount_ratio: 0.4 }
@@ -17,6 +18,12 @@ fn sample_state() -> State {
   state.carriers.insert("mutual", Carrier { name: "Mutual" })
   state.claims.insert(("acme", "0"), claim_of("mutual", 0))
   state
+}
+
+// Saves `row` as the claim's next version, so that it's another rule that decides.
+fn State.save_claim(edit self, employer_id: Str, id: Str, row: Claim) {
+  version = (@claims.get((employer_id, id))?.version else 0) + 1
+  claim_edits.save(edit self, employer_id, id, Claim { ..row, version })
 }
 
 // Returns the name or the message of the rule that this edit breaks.

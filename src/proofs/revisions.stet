@@ -1,7 +1,7 @@
 // A report that's sent again never undoes a correction.
 part of revisions
 
-pub type Correction = by_rater(ClaimFields) | undated(carrier_id: Text, revision: Revision)
+pub type Correction = by_rater(ClaimChange) | undated(carrier_id: Text, revision: Revision)
 
 // Once either kind of correction has changed a dated claim's value or mark, and kept its date, no
 // revision with that date changes the claim. Nothing calls this, as it's only here to be proved.
@@ -19,7 +19,7 @@ pub fn report_keeps_a_correction(
 
   reported = state.claims.get(key) else return proof_only(true)
   match correction {
-    :by_rater(fields) => _ = claims.save(edit state, key.0, key.1, fields, then)
+    :by_rater(sent) => _ = claims.enter(edit state, key.0, key.1, sent, then)
     :undated(sender, revision) => _ = revise(edit state, sender, revision, then)
   }
 
