@@ -18,8 +18,8 @@ pub spec fn has_heading_of(sheet: Worksheet, state: State, employer_id: Str) -> 
     and shows(sheet.split_point, plan.split_point.units, 2)
     and shows_setting(sheet.loss_limit, plan.loss_limit?.units, 2)
     and shows_setting(sheet.medical_only_share, plan.medical_only_share?.units, 4)
-    and sheet.version.employer == employer.revision
-    and sheet.version.plan == plan.revision
+    and sheet.version.employer == employer.version
+    and sheet.version.plan == plan.version
 }
 
 // A setting is missing from the worksheet just when it's unset.

@@ -93,7 +93,7 @@ fn rename(edit state: State, id: Str, name: Name) {
   claim if succeeds { state.carriers.row(id)?.name == name }
   claim if fails or (old state).carriers.row(id)?.name == name { identical(state, old state) }
 
-  // Nothing else changes, but for employers' revision numbers.
+  // Nothing else changes, but for employers' versions.
   claim every other: Text {
     other == id or state.carriers.row(other) == (old state).carriers.row(other)
   }
@@ -103,7 +103,7 @@ fn rename(edit state: State, id: Str, name: Name) {
     and identical(state.claims, old state.claims)
   claim every employer_id: Text {
     match ((old state).employers.row(employer_id), state.employers.row(employer_id)) {
-      (some(was), some(after)) => after == Employer { ..was, revision: after.revision }
+      (some(was), some(after)) => after == Employer { ..was, version: after.version }
       (was, after) => was == after
     }
   }

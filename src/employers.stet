@@ -68,7 +68,7 @@ fn change(
     check_plan(state, plan_id)
     employer = Employer { ..current, name, plan_id, first_year }
     if employer != current {
-      state.employers.put(id, Employer { ..employer, revision: current.revision + 1 })
+      state.employers.put(id, Employer { ..employer, version: current.version + 1 })
     }
 
     http.json_of(200, reply(id, employer))

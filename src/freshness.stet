@@ -10,21 +10,21 @@ import ./worksheet { compute, Worksheet }
 pub spec fn follows(later: State, earlier: State) -> Bool {
   employers_follow = every id: Text {
     if earlier.employers.row(id) is some(was) {
-      later.employers.row(id) is some(now) and (was.revision < now.revision or now == was)
+      later.employers.row(id) is some(now) and (was.version < now.version or now == was)
     }
   }
 
   payroll_follows = every key: (Text, Int, Text) {
-    later.payroll.row(key) == earlier.payroll.row(key) or is_revised(later, earlier, key.0)
+    later.payroll.row(key) == earlier.payroll.row(key) or has_new_version(later, earlier, key.0)
   }
 
   claims_follow = every key: (Text, Text) {
-    later.claims.row(key) == earlier.claims.row(key) or is_revised(later, earlier, key.0)
+    later.claims.row(key) == earlier.claims.row(key) or has_new_version(later, earlier, key.0)
   }
 
   plans_follow = every id: Text {
     if earlier.plans.row(id) is some(was) {
-      later.plans.row(id) is some(now) and (was.revision < now.revision or now == was)
+      later.plans.row(id) is some(now) and (was.version < now.version or now == was)
     }
   }
 
@@ -34,7 +34,7 @@ pub spec fn follows(later: State, earlier: State) -> Bool {
 
   carriers_follow = every key: (Text, Text) {
     if earlier.claims.row(key) is some(row) and earlier.carriers.row(row.carrier_id) is some(was) {
-      later.carriers.row(row.carrier_id) == was or is_revised(later, earlier, key.0)
+      later.carriers.row(row.carrier_id) == was or has_new_version(later, earlier, key.0)
     }
   }
 
@@ -46,10 +46,10 @@ pub spec fn follows(later: State, earlier: State) -> Bool {
     and carriers_follow
 }
 
-// Whether the employer is new, or has a higher revision.
-spec fn is_revised(later: State, earlier: State, employer_id: Str) -> Bool {
+// Whether the employer is new, or has a higher version.
+spec fn has_new_version(later: State, earlier: State, employer_id: Str) -> Bool {
   was = earlier.employers.row(employer_id) else return true
-  later.employers.row(employer_id) is some(now) and was.revision < now.revision
+  later.employers.row(employer_id) is some(now) and was.version < now.version
 }
 
 pub proof fn follows_over_many_changes(first: State, second: State, third: State) {

@@ -43,19 +43,19 @@ fn reply(id: Str, plan: Plan) -> PlanReply {
   PlanReply { id, name, split_point, loss_limit, medical_only_share, bands }
 }
 
-fn plan_of(fields: PlanFields, revision: Int) -> Plan {
+fn plan_of(fields: PlanFields, version: Int) -> Plan {
   PlanFields { name, split_point, loss_limit, medical_only_share, bands } = fields
   if loss_limit is some(limit) and limit < split_point {
     fail error.with_field(error.bad_request("can't be below the split point"), "loss_limit")
   }
 
-  Plan { name, split_point, loss_limit, medical_only_share, bands, revision }
+  Plan { name, split_point, loss_limit, medical_only_share, bands, version }
 }
 
 fn create(caller: SignedIn<Text>, request: Request, fields: PlanFields) -> Response {
   database.write(request, caller, (state, tx) => {
     id = tx.new_id()
-    plan = plan_of(fields, revision: 1)
+    plan = plan_of(fields, version: 1)
     state.plans.insert(id, plan)
     Created(reply(id, plan)).respond()
   })
@@ -87,9 +87,9 @@ fn change(
       bands: current.bands,
     })
 
-    plan = plan_of(fields, current.revision)
+    plan = plan_of(fields, current.version)
     if plan != current {
-      state.plans.put(id, Plan { ..plan, revision: current.revision + 1 })
+      state.plans.put(id, Plan { ..plan, version: current.version + 1 })
     }
 
     http.json_of(200, reply(id, plan))

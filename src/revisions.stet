@@ -79,14 +79,14 @@ fn revise(edit state: State, carrier_id: Str, revision: Revision, now: Moment) -
   // The reply only repeats what was sent.
   claim if succeeds { identical(result, http.json_of(200, revision)) }
 
-  // Nothing else changes, but for the revision number of that claim's employer.
+  // Nothing else changes, but for the version of that claim's employer.
   claim if fails { identical(state, old state) }
   claim identical(state.plans, old state.plans)
     and identical(state.payroll, old state.payroll)
     and identical(state.carriers, old state.carriers)
   claim every id: Text {
     match ((old state).employers.row(id), state.employers.row(id)) {
-      (some(was), some(after)) => after == Employer { ..was, revision: after.revision }
+      (some(was), some(after)) => after == Employer { ..was, version: after.version }
       (was, after) => was == after
     }
   }

@@ -14,15 +14,18 @@ import ./years
 pub type Name = Text
   where not it.is_blank() and it.char_count() <= 200, "must be 1 to 200 characters"
 
-// `revision` rises with each change to the plan.
+// `version` rises with each change to the plan.
 pub data Plan {
   name: Name,
   split_point: Money,
   bands: Bands,
-  revision: Int = 1,
+  version: Int = 1,
   loss_limit: Money? = none,
   medical_only_share: Ratio? = none,
 }
+
+// Earlier releases saved `version` under this name, which now means only a carrier's report.
+pub Plan is store.Row { version as "revision" }
 
 pub fn Plan.terms(self) -> Terms {
   Plan { split_point, loss_limit, medical_only_share, .. } = self
@@ -31,9 +34,10 @@ pub fn Plan.terms(self) -> Terms {
 
 pub type Year = Int where 1900 <= it <= 9997
 
-// Its experience period is the three policy years that begin with `first_year`. `revision` rises
+// Its experience period is the three policy years that begin with `first_year`. `version` rises
 // with each change to the employer, its payroll, its claims or the names of their carriers.
-pub data Employer { name: Name, plan_id: Text, first_year: Year, revision: Int = 1 }
+pub data Employer { name: Name, plan_id: Text, first_year: Year, version: Int = 1 }
+pub Employer is store.Row { version as "revision" }  // as for a Plan
 
 // Two codes are one class if they have the same key, since a spreadsheet turns 0042 into 42.
 pub fn class_key(code: Str) -> Text { code.trim_start_chars("0") }
@@ -119,12 +123,12 @@ pub Version is Json
 pub fn State.version_of(self, employer_id: Str) -> Version? {
   employer = try @employers.get(employer_id)
   plan = @plans.get(employer.plan_id) else panic("an employer's plan exists")
-  Version { employer: employer.revision, plan: plan.revision }
+  Version { employer: employer.version, plan: plan.version }
 }
 
 // Call this in each change to an employer's payroll, its claims or their carriers.
 pub fn State.mark_changed(edit self, employer_id: Str) {
-  is_found = @employers.update(employer_id, employer => { employer.revision += 1 })
+  is_found = @employers.update(employer_id, employer => { employer.version += 1 })
   if not is_found { panic("a row's employer exists") }
 }
 
@@ -162,8 +166,8 @@ pub fn State.save_carrier(edit self, id: Str, carrier: Carrier) {
   for done, employer_id in employer_ids {
     invariant every other: Text {
       match (before.row(other), @employers.row(other)) {
-        (some(was), some(now)) => was.revision <= now.revision
-          and now == Employer { ..was, revision: now.revision }
+        (some(was), some(now)) => was.version <= now.version
+          and now == Employer { ..was, version: now.version }
         (was, now) => was == now
       }
     }
@@ -171,17 +175,17 @@ pub fn State.save_carrier(edit self, id: Str, carrier: Carrier) {
     invariant every i in 0..done {
       before.row(employer_ids[i]) is some(was)
         and @employers.row(employer_ids[i]) is some(now)
-        and was.revision < now.revision
+        and was.version < now.version
     }
 
     @mark_changed(employer_id)
   }
 }
 
-fn revision_rose(before: State, after: State, employer_id: Str) -> Bool {
+fn version_rose(before: State, after: State, employer_id: Str) -> Bool {
   now = after.employers.get(employer_id) else return false
   was = before.employers.get(employer_id) else return true
-  was.revision < now.revision
+  was.version < now.version
 }
 
 pub State is saved_state.Stored {
@@ -194,37 +198,34 @@ pub State is saved_state.Stored {
     // These three are what keeps a cached worksheet from going stale, so they're proved for every
     // route. A table that worksheets come to read needs a line here, and one in
     // `freshness.follows`.
-    employers_revised = employers.all_changes(
+    employers_versioned = employers.all_changes(
       before.employers,
-      (id, _, _) => revision_rose(before, after, id),
+      (id, _, _) => version_rose(before, after, id),
     )
-      and payroll.all_changes(
-        before.payroll,
-        ((id, _, _), _, _) => revision_rose(before, after, id),
-      )
-      and claims.all_changes(before.claims, ((id, _), _, _) => revision_rose(before, after, id))
-    kept_employers_revised =
-      tx.keeps_rule("a change to an employer's figures raises its revision", employers_revised)
-    proved require kept_employers_revised
+      and payroll.all_changes(before.payroll, ((id, _, _), _, _) => version_rose(before, after, id))
+      and claims.all_changes(before.claims, ((id, _), _, _) => version_rose(before, after, id))
+    kept_employers_versioned =
+      tx.keeps_rule("a change to an employer's figures raises its version", employers_versioned)
+    proved require kept_employers_versioned
 
-    plans_revised = plans.all_changes(before.plans, (_, was, now) => match (was, now) {
+    plans_versioned = plans.all_changes(before.plans, (_, was, now) => match (was, now) {
       (_, none) => false
       (none, _) => true
-      (some(old_plan), some(new_plan)) => old_plan.revision < new_plan.revision
+      (some(old_plan), some(new_plan)) => old_plan.version < new_plan.version
     })
 
-    kept_plans_revised = tx.keeps_rule("a change to a plan raises its revision", plans_revised)
-    proved require kept_plans_revised
+    kept_plans_versioned = tx.keeps_rule("a change to a plan raises its version", plans_versioned)
+    proved require kept_plans_versioned
 
-    carriers_revised = carriers.all_changes(before.carriers, (id, was, now) => match (was, now) {
+    carriers_versioned = carriers.all_changes(before.carriers, (id, was, now) => match (was, now) {
       (_, none) => false
       (none, _) => true
-      else => before.employers_with(id).all(employer => revision_rose(before, after, employer))
+      else => before.employers_with(id).all(employer => version_rose(before, after, employer))
     })
 
-    kept_carriers_revised =
-      tx.keeps_rule("a change to a carrier raises its employers' revisions", carriers_revised)
-    proved require kept_carriers_revised
+    kept_carriers_versioned =
+      tx.keeps_rule("a change to a carrier raises its employers' versions", carriers_versioned)
+    proved require kept_carriers_versioned
 
     // They add up to what freshness.stet relies on. The `if` leaves out the tests that break a rule
     // on purpose.

@@ -37,41 +37,42 @@ fn broken_from(before: State, make_edit: fn(edit State)) -> Text? {
   tx.broken_rule.map(rule => "{rule.text()}")
 }
 
-const unrevised = "a change to an employer's figures raises its revision"
-const carrier_unrevised = "a change to a carrier raises its employers' revisions"
+const same_version = "a change to an employer's figures raises its version"
+const same_versions = "a change to a carrier raises its employers' versions"
 
 test "a figure can't change unless its worksheet's version does" {
-  expect broken_by(state => state.claims.remove(("acme", "0"))) == unrevised
-  expect broken_by(state => state.claims.insert(("acme", "1"), claim_of("mutual", 1))) == unrevised
+  expect broken_by(state => state.claims.remove(("acme", "0"))) == same_version
+  expect broken_by(state => state.claims.insert(("acme", "1"), claim_of("mutual", 1)))
+    == same_version
   expect broken_by(state => {
     _ = state.claims.update(("acme", "0"), it => {
       it.reported_value = 1
       it.version += 1
     })
-  }) == unrevised
+  }) == same_version
 
-  expect broken_by(state => state.payroll.remove(("acme", 2023, "0"))) == unrevised
+  expect broken_by(state => state.payroll.remove(("acme", 2023, "0"))) == same_version
   expect broken_by(state => {
     _ = state.employers.update("acme", it => { it.first_year = 2024 })
-  }) == unrevised
+  }) == same_version
 
   expect broken_by(state => {
     _ = state.plans.update("plan", it => { it.split_point = 1 })
-  }) == "a change to a plan raises its revision"
+  }) == "a change to a plan raises its version"
 
   expect broken_by(state => state.carriers.put("mutual", Carrier { name: "Other" }))
-    == carrier_unrevised
+    == same_versions
   expect broken_by(state => state.save_carrier("mutual", Carrier { name: "Other" })) is none
   expect broken_by(state => state.save_claim("acme", "1", claim_of("mutual", 1))) is none
 }
 
 test "no row is left pointing at nothing" {
-  expect broken_by(state => state.plans.remove("plan")) == "a change to a plan raises its revision"
-  expect broken_by(state => state.employers.remove("acme")) == unrevised
-  expect broken_by(state => state.carriers.remove("mutual")) == carrier_unrevised
-  expect broken_by(state => state.payroll.insert(("unknown", 2023, "0"), exposure)) == unrevised
+  expect broken_by(state => state.plans.remove("plan")) == "a change to a plan raises its version"
+  expect broken_by(state => state.employers.remove("acme")) == same_version
+  expect broken_by(state => state.carriers.remove("mutual")) == same_versions
+  expect broken_by(state => state.payroll.insert(("unknown", 2023, "0"), exposure)) == same_version
   expect broken_by(state => state.claims.insert(("unknown", "1"), claim_of("mutual", 1)))
-    == unrevised
+    == same_version
   expect broken_by(state => state.save_claim("acme", "1", claim_of("unknown", 1)))
     == "a claim's carrier exists"
   expect broken_by(state => {
@@ -118,7 +119,7 @@ test "a new payroll row can't be of another's class, though old ones may share o
 fn limit_losses(edit state: State, limit: Money) {
   _ = state.plans.update("plan", it => {
     it.loss_limit = limit
-    it.revision += 1
+    it.version += 1
   })
 }
 

@@ -111,7 +111,7 @@ pub fn compute(state: State, employer_id: Str, now: Moment) -> Worksheet {
 
   rated = rating.rate(exposures, reported, terms, plan.bands)
   sheet = Worksheet {
-    version: Version { employer: employer.revision, plan: plan.revision },
+    version: Version { employer: employer.version, plan: plan.version },
     computed_at: now,
     employer: employer.name,
     plan: plan.name,
