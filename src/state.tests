@@ -145,10 +145,11 @@ test "no claim or new payroll row is given a year after next year, but one may k
   before.claims.insert(("acme", "1"), mistyped)
   before.payroll.insert(("acme", 2042, "0"), exposure)
   for (year, is_broken) in [(2028, false), (2029, true), (2042, false)] {
-    broken: Text? = if is_broken { "nothing is given a year after next year" } else { none }
     row = Claim { ..mistyped, year: Year(year), reported_value: 1 }
-    expect broken_from(before, state => state.save_claim("acme", "1", row)) == broken
-    expect broken_from(before, state => enter_payroll(edit state, year, "0")) == broken
+    expect broken_from(before, state => state.save_claim("acme", "1", row))
+      == if is_broken { "a claim isn't given a year after next year" } else { none }
+    expect broken_from(before, state => enter_payroll(edit state, year, "0"))
+      == if is_broken { "a new payroll row's year isn't after next year" } else { none }
   }
 }
 
