@@ -161,7 +161,7 @@ worksheet, in time and in memory, is only tested, and so are the JSON's field na
 - With none of them set, every claim counts in full, and the mod is the formula's.
 - An employer with no claims never gets more than 1.00.
 
-**Proved about stale worksheets** (src/freshness.stet, src/worksheets.stet):
+**Proved about stale worksheets** (src/freshness.stet, src/worksheet_routes.stet):
 - Any change that alters a worksheet gives it a new `version`. That holds for every route, including
   ones that are added later.
 - A request for the JSON or the CSV looks in the cache under the employer's current `version`. If

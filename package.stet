@@ -7,7 +7,7 @@ limits src/main.stet
   // `including` lets an operator link a subfolder to another disk, which they name in MORE_DATA.
   may edit ($DATA or data) including $MORE_DATA
   // The cache's key has to cover all that an answer depends on, so it's used in one place.
-  only src/worksheets may use cached.any_answer
+  only src/worksheet_routes may use cached.any_answer
   // It lets any text into the log. There it's given only a date or a class code, for a 409.
   only src/payroll, src/revisions may use error.any_text
   nobody may use saved_state.Tx.skip_proof

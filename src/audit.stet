@@ -3,7 +3,7 @@
 import ./experience { is_in_period }
 import ./figures { is_number, places_in, shows, value_of }
 import ./losses { Exposure }
-import ./plan { Band }
+import ./bands { Band }
 import ./state { Claim, State }
 import ./worksheet { ClaimLine, PayrollLine, Totals, Worksheet }
 

@@ -17,7 +17,7 @@ import ./payroll
 import ./plans
 import ./revisions
 import ./state { database }
-import ./worksheets
+import ./worksheet_routes
 
 fn add_routes(edit router: http.Router<Text>) {
   accounts.add_routes(edit router)
@@ -27,7 +27,7 @@ fn add_routes(edit router: http.Router<Text>) {
   carriers.add_routes(edit router)
   claims.add_routes(edit router)
   revisions.add_routes(edit router)
-  worksheets.add_routes(edit router)
+  worksheet_routes.add_routes(edit router)
   health.add_routes(edit router)
 }
 

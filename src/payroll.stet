@@ -12,6 +12,9 @@ import ./years
 
 pub fn add_routes(edit router: http.Router<Text>) {
   router.read("GET /employers/:id/payroll", list)
+
+  // A `*` lets that part have a slash, sent as %2F. So a year such as 2024/25 reaches `put`, which
+  // tells the rater the field and its rule. Without it, the router would refuse the path first.
   router.write("PUT /employers/:id/payroll/:year*/:class_code*", put)
   router.write("DELETE /employers/:id/payroll/:year/:class_code", remove)
 }

@@ -5,7 +5,7 @@ import server/http { Created, Reply, Request, Response, SignedIn }
 import server/verbs { Verbs }
 import ./figures { Money, Ratio }
 import ./paging { Page, Wanted }
-import ./plan { Bands }
+import ./bands as plan { Bands }
 import ./state { database, Name, Plan }
 
 pub fn add_routes(edit router: http.Router<Text>) {

@@ -12,7 +12,7 @@ import ./figures { exactly, Figure, Money, units_per_cent, whole }
 import ./losses {
   counted_losses, expected_losses, Exposure, Loss, Losses, max_line_units, split, Terms,
 }
-import ./plan { Band, band_for, Bands }
+import ./bands as plan { Band, band_for, Bands }
 
 // The most that one employer may have. At these sizes no figure can overflow.
 pub const max_payroll_rows = 5_000

@@ -1,7 +1,7 @@
 import csv
 import server/scenarios
 import ./losses { Exposure }
-import ./plan { Band, Bands }
+import ./bands as plan { Band, Bands }
 import ./scenes { add_carrier, claim_of, limited_plan, Office, open_office, with_server }
 import ./state { Carrier, Claim, ClaimNumber, Employer, Plan, State }
 

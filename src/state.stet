@@ -8,7 +8,7 @@ import server/store
 import ./figures { Money, Ratio }
 import ./freshness
 import ./losses { Exposure, Loss, Terms }
-import ./plan { Bands }
+import ./bands as plan { Bands }
 import ./rating { max_claims, max_payroll_rows }
 import ./valuation
 import ./years

@@ -1,7 +1,7 @@
 // These tests break each rule in `State.rules` on purpose. The routes never do, so nothing else
 // would notice if a rule were weakened or removed.
 import ./claim_edits
-import ./plan { Band }
+import ./bands as plan { Band }
 
 const exposure = Exposure { payroll: 1_000, expected_loss_rate: 1, discount_ratio: 0.4 }
 

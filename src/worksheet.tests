@@ -1,5 +1,5 @@
 import ./losses { Exposure }
-import ./plan { Band, Bands }
+import ./bands as plan { Band, Bands }
 import ./state { Carrier, Employer, Plan }
 
 test "50,000 of the largest medical-only claims get an exact worksheet" {

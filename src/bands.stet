@@ -1,4 +1,4 @@
-// A rating plan's values: the split point, and the weighting and ballast for each size of employer.
+// A rating plan's bands: the weighting, the ballast and any maximum mod for each size of employer.
 import json { Json }
 import ./figures { exactly, Figure, MaxMod, Money, Ratio }
 

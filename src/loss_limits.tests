@@ -1,4 +1,5 @@
-// How a plan limits what one claim can do to a mod.
+// How a plan limits what losses can do to a mod: its loss limit, its medical-only share and its
+// bands' maximums.
 import tasks
 import server/scenarios { Reply, kill, start }
 import ./scenes {
