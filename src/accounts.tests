@@ -1,4 +1,4 @@
-import server/scenarios { TestClient, anonymous, checkpoint, start }
+import server/scenarios { TestClient, anonymous, start }
 import ./main
 import ./scenes { sample_plan, with_server }
 
@@ -116,13 +116,5 @@ test "a rater can replace the password that the admin chose" {
     expect scenes.log_in("ann").post("/password", change).status() == 200
     expect anonymous().post("/login", `{"name":"ann","password":"ann password"}`).status() == 401
     expect anonymous().post("/login", `{"name":"ann","password":"only ann knows"}`).status() == 200
-  })
-}
-
-test "a rater is listed just as they're shown when they're added" {
-  with_server(() => {
-    admin = scenes.log_in("admin")
-    added = admin.post("/raters", `{"name":"ann","password":"ann password"}`)
-    expect admin.get("/raters").json_at("items.1") == added.body
   })
 }

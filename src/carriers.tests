@@ -1,23 +1,24 @@
 import json
 import tasks
 import server/scenarios { TestClient, anonymous, kill, start }
-import ./scenes { add_carrier, add_key, log_in, Office, rename_carrier, script_with, with_server }
+import ./scenes {
+  add_carrier, add_key, expect_conflict, expect_refusal, log_in, Office, post_carrier,
+  rename_carrier, script_with, with_server,
+}
 
 with scenarios
-
-fn add(admin: TestClient, name: Str) -> scenarios.Reply {
-  admin.post("/carriers", json.object().put("name", name).finish())
-}
 
 test "a carrier can't be entered twice, whatever its case and the spaces around it" {
   with_server(() => {
     admin = log_in("admin")
-    for name in ["Mutual", "  Old STATE "] { expect add(admin, name).text_at("name") == name }
+    for name in ["Mutual", "  Old STATE "] {
+      expect post_carrier(admin, name).text_at("name") == name
+    }
+
     kill()
     start([])
     for name in ["Mutual", " mUTUAL ", "mutual   ", "old state"] {
-      refused = add(admin, name)
-      expect refused.status() == 409 and refused.text_at("error") == "name_taken"
+      expect_conflict(post_carrier(admin, name), "name_taken")
     }
 
     expect admin.get("/carriers").int_at("items.size") == 2
@@ -37,7 +38,7 @@ test "any other spelling is another carrier" {
       "Général",
       "GÉNÉRAL",
     ] {
-      expect add(admin, name).status() == 201
+      expect post_carrier(admin, name).status() == 201
     }
   })
 }
@@ -46,7 +47,8 @@ test "when the same carrier is entered twice at once, it's saved once" {
   with_server(() => {
     admin = log_in("admin")
     names = ["Mutual", "MUTUAL"]
-    statuses = simulate(only: [], () => tasks.map_index(2, at => add(admin, names[at]).status()))
+    statuses =
+      simulate(only: [], () => tasks.map_index(2, at => post_carrier(admin, names[at]).status()))
     expect statuses.sorted() == [201, 409]
   })
 }
@@ -99,8 +101,7 @@ test "a renamed carrier keeps its id, its place and its keys" {
 test "a carrier can't take another's name, but can respell its own" {
   with_carriers(carriers => {
     Carriers { admin, mutual, .. } = carriers
-    refused = rename_carrier(admin, mutual, " HARBOR ")
-    expect refused.status() == 409 and refused.text_at("error") == "name_taken"
+    expect_conflict(rename_carrier(admin, mutual, " HARBOR "), "name_taken")
     expect names(admin) == ["Mutual", "Harbor"]
     for body in [`{"name":"MUTUAL "}`, `{"name":"MUTUAL "}`, "\{}"] {
       reply = admin.patch("/carriers/{mutual}", body)
@@ -114,10 +115,10 @@ test "a rename takes the new name, and frees the old one" {
   with_carriers(carriers => {
     Carriers { admin, mutual, harbor, .. } = carriers
     expect rename_carrier(admin, mutual, "Summit").status() == 200
-    expect add(admin, "summit").status() == 409
+    expect post_carrier(admin, "summit").status() == 409
     expect rename_carrier(admin, harbor, "Mutual").status() == 200
     expect rename_carrier(admin, mutual, "Mutual").status() == 409
-    expect add(admin, "Harbor").status() == 201
+    expect post_carrier(admin, "Harbor").status() == 201
     expect names(admin) == ["Summit", "Mutual", "Harbor"]
   })
 }
@@ -127,8 +128,7 @@ test "only an admin can rename a carrier, and only to a good name" {
     Carriers { admin, mutual, mutual_script, .. } = carriers
     path = "/carriers/{mutual}"
     for name in [`""`, `"   "`, json.quote("a".repeat(201)), "null", "7"] {
-      refused = admin.patch(path, "\{\"name\":{name}}")
-      expect refused.status() == 400 and refused.text_at("field") == "name"
+      expect_refusal(admin.patch(path, "\{\"name\":{name}}"), "name")
     }
 
     with_id = json.object().put("name", "Summit").put("id", mutual).finish()
@@ -177,7 +177,7 @@ test "when a carrier is renamed as another is added under that name, one of them
     Office { admin, carrier_id, .. } = scenes.open_office()
     statuses = simulate(only: [], () => tasks.map_index(2, task => match task {
       0 => rename_carrier(admin, carrier_id, "Summit").status()
-      else => add(admin, "SUMMIT").status()
+      else => post_carrier(admin, "SUMMIT").status()
     }))
 
     expect (statuses, names(admin))

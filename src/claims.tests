@@ -1,6 +1,9 @@
 import tasks
 import server/scenarios { kill, start }
-import ./scenes { add_carrier, add_employer, claim_of, Office, open_office, with_server }
+import ./scenes {
+  add_carrier, add_employer, claim_of, expect_conflict, expect_refusal, Office, open_office,
+  with_server,
+}
 
 with scenarios
 
@@ -103,7 +106,7 @@ test "a rater's old copy, sent with its version, doesn't undo a revision" {
 
     (_, fields) = first.cut(',')  // all but its id
     refused = admin.patch(path, "\{{fields else ""}".replace(`"year":2024`, `"year":2025`))
-    expect refused.status() == 409 and refused.text_at("error") == "claim_changed"
+    expect_conflict(refused, "claim_changed")
     expect office.worksheet().text_at("mod") == "1.06"
 
     saved = admin.patch(path, `{"year":2025,"version":2}`)
@@ -114,8 +117,7 @@ test "a rater's old copy, sent with its version, doesn't undo a revision" {
 
     for bad in [`"new"`, "1.5", "true", `""`, "[3]", `{}`] {
       reply = admin.patch(path, "\{\"reported_value\":1,\"version\":{bad}}")
-      expect (bad, reply.status()) == (bad, 400)
-      expect reply.text_at("field") == "version"
+      expect_refusal(reply, "version")
     }
 
     expect admin.patch(path, `{"reported_value":165000}`).int_at("version") == 4
@@ -162,8 +164,7 @@ test "a change that's repeated with its idempotency key gets its first reply, an
     expect office.admin.get("{office.acme}/claims").int_at("items.0.version") == 3
     expect office.worksheet().text_at("mod") == "1.06"
 
-    reused = rater.patch(path, `{"reported_value":165000,"version":1}`)
-    expect reused.status() == 409 and reused.text_at("error") == "key_reused"
+    expect_conflict(rater.patch(path, `{"reported_value":165000,"version":1}`), "key_reused")
   })
 }
 
@@ -171,14 +172,12 @@ test "a change is refused first for a bad value, then for its version, and then 
   with_server(() => {
     office = open_office()
     path = office.enter_one_claim()
-    stale = office.admin.patch(path, `{"version":9,"year":2042}`)
-    expect stale.status() == 409 and stale.text_at("error") == "claim_changed"
+    expect_conflict(office.admin.patch(path, `{"version":9,"year":2042}`), "claim_changed")
     for (change, field) in [
       (`{"version":9,"reported_value":-1}`, "reported_value"),
       (`{"version":1,"year":2042}`, "year"),
     ] {
-      refused = office.admin.patch(path, change)
-      expect refused.status() == 400 and refused.text_at("field") == field
+      expect_refusal(office.admin.patch(path, change), field)
     }
   })
 }
@@ -196,7 +195,7 @@ test "when two raters change the same version at once, one is refused" {
 
     expect replies.map(it => it.status()).sorted() == [200, 409]
     first = if replies[0].status() == 200 { 0 } else { 1 }
-    expect replies[1 - first].text_at("error") == "claim_changed"
+    expect_conflict(replies[1 - first], "claim_changed")
     saved = office.admin.get("{office.acme}/claims")
     expect saved.json_at("items.0.reported_value") == values[first]
     expect saved.int_at("items.0.version") == 2

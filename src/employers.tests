@@ -1,5 +1,5 @@
 import server/scenarios
-import ./scenes { add_employer, add_plan, log_in, with_server }
+import ./scenes { add_employer, add_plan, expect_refusal, log_in, with_server }
 
 with scenarios
 
@@ -7,7 +7,7 @@ test "an employer needs a plan that exists" {
   with_server(() => {
     admin = log_in("admin")
     refused = admin.post("/employers", `{"name":"Acme","plan_id":"unknown","first_year":2023}`)
-    expect refused.status() == 400 and refused.text_at("field") == "plan_id"
+    expect_refusal(refused, "plan_id")
 
     acme = add_employer(admin, "Acme", add_plan(admin))
     expect admin.patch(acme, `{"plan_id":"unknown"}`).status() == 400

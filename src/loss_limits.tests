@@ -3,8 +3,8 @@
 import tasks
 import server/scenarios { Reply, kill, start }
 import ./scenes {
-  claim_of, limited_plan, marked, Office, open_office, plan_with_maximums, revise, sample_plan,
-  with_server,
+  claim_of, expect_refusal, limited_plan, marked, Office, open_office, plan_with_maximums, revise,
+  sample_plan, with_server,
 }
 
 with scenarios
@@ -12,10 +12,6 @@ with scenarios
 // The counted primary and excess of a line, or of the totals.
 fn counted(sheet: Reply, at: Str) -> Text {
   "{sheet.text_at("{at}.counted_primary")} + {sheet.text_at("{at}.counted_excess")}"
-}
-
-fn is_refused_for(reply: Reply, field: Str) -> Bool {
-  reply.status() == 400 and reply.text_at("field") == field
 }
 
 test "a loss limit caps what a claim counts for, and leaves its reported value" {
@@ -30,8 +26,7 @@ test "a loss limit caps what a claim counts for, and leaves its reported value" 
       expect unlimited.json_at(setting) == "null"
     }
 
-    live = office.admin.stream("{office.acme}/worksheet/changes")
-    expect live.read_for(2s).size == 1
+    live = office.watch()
     expect office.change_plan(`{"loss_limit":200000}`).json_at("loss_limit") == "200000.00"
     expect live.read_for(2s).size == 1
     sheet = office.worksheet()
@@ -62,12 +57,12 @@ test "no change leaves a loss limit below the split point" {
   with_server(() => {
     office = open_office()
     _ = office.enter_one_claim()
-    expect is_refused_for(office.change_plan(`{"loss_limit":14999.99}`), "loss_limit")
+    expect_refusal(office.change_plan(`{"loss_limit":14999.99}`), "loss_limit")
     expect office.change_plan(`{"loss_limit":15000}`).status() == 200
     before = office.worksheet()
     expect before.text_at("mod") == "0.81"
 
-    expect is_refused_for(office.change_plan(`{"split_point":15000.01}`), "loss_limit")
+    expect_refusal(office.change_plan(`{"split_point":15000.01}`), "loss_limit")
     expect office.worksheet().body == before.body
     expect office.change_plan(`{"split_point":20000,"loss_limit":20000}`).status() == 200
     expect office.worksheet().text_at("mod") == "0.86"
@@ -80,7 +75,7 @@ test "a new plan's loss limit is an amount, and at least its split point" {
     expect admin.get("/plans/{plan_id}").json_at("loss_limit") == "null"
     for bad in ["14999.99", "-1", "15000.001", "1000000000000", "true", `""`] {
       body = sample_plan.replace(`"bands"`, "\"loss_limit\":{bad},\"bands\"")
-      expect is_refused_for(admin.post("/plans", body), "loss_limit")
+      expect_refusal(admin.post("/plans", body), "loss_limit")
     }
 
     expect admin.get("/plans").int_at("items.size") == 1
@@ -104,8 +99,7 @@ test "a medical-only claim counts for the plan's share, to a fraction of a cent"
     office = open_office()
     Office { admin, carrier_id, acme, .. } = office
     path = office.enter_one_claim()
-    live = admin.stream("{acme}/worksheet/changes")
-    expect live.read_for(2s).size == 1
+    live = office.watch()
     expect admin.patch(path, `{"medical_only":true}`).json_at("medical_only") == "true"
     expect live.read_for(2s).size == 1
     expect office.worksheet().json_at("claims.0.medical_only") == "true"
@@ -186,14 +180,8 @@ test "a bad share or mark gets 400 naming its field, and changes nothing" {
     script = office.script()
     before = office.worksheet().body
     for bad in ["1.0001", "0.12345", "-0.0001", "true", `""`] {
-      expect is_refused_for(
-        office.change_plan("\{\"medical_only_share\":{bad}}"),
-        "medical_only_share",
-      )
-      expect is_refused_for(
-        admin.post("/plans", limited_plan.replace("0.3", bad)),
-        "medical_only_share",
-      )
+      expect_refusal(office.change_plan("\{\"medical_only_share\":{bad}}"), "medical_only_share")
+      expect_refusal(admin.post("/plans", limited_plan.replace("0.3", bad)), "medical_only_share")
     }
 
     for bad in [`"yes"`, `"true"`, `""`, "1", "0", "[]", `{}`] {
@@ -202,7 +190,7 @@ test "a bad share or mark gets 400 naming its field, and changes nothing" {
         admin.patch(path, marked(`{"year":2025}`, bad)),
         script.post("/revisions", marked(`{"number":"WC-1","reported_value":1}`, bad)),
       ] {
-        expect (bad, is_refused_for(reply, "medical_only")) == (bad, true)
+        expect_refusal(reply, "medical_only")
       }
     }
 
@@ -221,8 +209,7 @@ test "a mod is held to the maximum of the employer's band" {
     office = open_office()
     Office { admin, acme, .. } = office
     _ = office.enter_one_claim()
-    live = admin.stream("{acme}/worksheet/changes")
-    expect live.read_for(2s).size == 1
+    live = office.watch()
     for events in [1, 0] {
       expect office.change_plan(plan_with_maximums("1.10", "1.25")).json_at("bands.0.max_mod")
         == "1.10"
@@ -272,7 +259,7 @@ test "a maximum outside its range gets 400 naming its field" {
     for bad in ["0.99", "1.255", "1000", "0", "true"] {
       body = plan_with_maximums("1", bad)
       for reply in [office.admin.post("/plans", body), office.change_plan(body)] {
-        expect (reply.status(), reply.text_at("field")) == (400, "bands[1].max_mod")
+        expect_refusal(reply, "bands[1].max_mod")
       }
     }
   })

@@ -5,7 +5,7 @@ import csv
 import json
 import server/scenarios { Reply, TestClient, kill, start }
 import ./scenes {
-  add_carrier, add_employer, add_key, add_plan, log_in, payroll_of, script_with, with_server,
+  add_carrier, add_employer, add_key, add_plan, log_in, payroll_of, script_with, watch, with_server,
 }
 
 with scenarios
@@ -448,8 +448,7 @@ fn check_against_model(edits: [Edit]) {
     var model = Model {}
     for change in opening.list() + edits {
       before = copy model
-      streams = employer_paths.map(path => rater.stream("{path}/worksheet/changes"))
-      for stream in streams { expect stream.read_for(1s).size == 1 }
+      streams = employer_paths.map(path => watch(rater, path))
       model.apply(server, change)
       model.note_changes(before, change)
       for employer, path in employer_paths {

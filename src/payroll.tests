@@ -1,6 +1,8 @@
 import tasks
 import server/scenarios
-import ./scenes { add_employer, add_plan, log_in, Office, open_office, payroll_of, with_server }
+import ./scenes {
+  add_employer, add_plan, expect_conflict, log_in, Office, open_office, payroll_of, with_server,
+}
 
 with scenarios
 
@@ -80,9 +82,7 @@ test "a class can't be entered again with more or fewer leading zeros" {
     before = office.worksheet()
     expect before.text_at("mod") == "0.79"
     for code in ["42", "042"] {
-      refused = admin.put("{acme}/payroll/2024/{code}", row)
-      expect refused.status() == 409 and refused.text_at("error") == "class_taken"
-      expect refused.text_at("message").contains("0042")
+      expect_conflict(admin.put("{acme}/payroll/2024/{code}", row), "class_taken", "0042")
     }
 
     expect office.worksheet().body == before.body

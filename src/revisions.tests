@@ -3,7 +3,8 @@ import tasks
 import server/scenarios { TestClient, anonymous, kill, start }
 import server/two_worlds
 import ./scenes {
-  add_carrier, add_key, claim_of, marked, Office, open_office, revise_on, script_with, with_server,
+  add_carrier, add_key, claim_of, expect_conflict, marked, Office, open_office, revise_on,
+  script_with, with_server,
 }
 
 with scenarios
@@ -36,11 +37,9 @@ test "a late revision doesn't undo a newer one" {
     expect admin.get("{acme}/claims").text_at("items.0.valued_on") == "2026-11-30"
     expect admin.get("{acme}/worksheet.csv").body.contains(",Mutual,2026-11-30,")
 
-    live = admin.stream("{acme}/worksheet/changes")
-    expect live.read_for(2s).size == 1
+    live = office.watch()
     late = revise_on(script, "WC-1", 115_000, "2026-10-31")
-    expect late.status() == 409 and late.text_at("error") == "outdated"
-    expect late.text_at("message").contains("2026-11-30")
+    expect_conflict(late, "outdated", "2026-11-30")
     expect live.read_for(2s).is_empty()
     live.close()
     expect office.worksheet().body == november.body
@@ -58,8 +57,7 @@ test "a revision may change only the date, and one with no date leaves it alone"
     office = open_office()
     _ = office.enter_one_claim()
     script = office.script()
-    live = office.admin.stream("{office.acme}/worksheet/changes")
-    expect live.read_for(2s).size == 1
+    live = office.watch()
     for (fields, events, mod) in [
       (`"reported_value":65000,"valued_on":"2026-11-30"`, 1, "0.86"),
       (`"reported_value":65000,"valued_on":"2026-11-30"`, 0, "0.86"),
@@ -101,11 +99,9 @@ test "a resent report doesn't undo a rater's correction" {
     expect revise_on(script, "WC-1", 65_000, "2026-10-31").status() == 200
     expect admin.patch(path, `{"reported_value":265000}`).status() == 200
 
-    live = admin.stream("{office.acme}/worksheet/changes")
-    expect live.read_for(2s).size == 1
+    live = office.watch()
     resent = revise_on(script, "WC-1", 65_000, "2026-10-31")
-    expect resent.status() == 409 and resent.text_at("error") == "outdated"
-    expect resent.text_at("message").contains("2026-10-31")
+    expect_conflict(resent, "outdated", "2026-10-31")
     expect live.read_for(2s).is_empty()
     live.close()
     expect office.worksheet().text_at("mod") == "1.06"
@@ -212,8 +208,7 @@ test "a carrier marks its own claim medical-only, and only an accepted revision 
     october = `{"number":"WC-1","reported_value":65000,"valued_on":"2026-10-31"}`
     undated = `{"number":"WC-1","reported_value":115000}`
     november = `{"number":"WC-1","reported_value":115000,"valued_on":"2026-11-30"}`
-    live = office.admin.stream("{office.acme}/worksheet/changes")
-    expect live.read_for(2s).size == 1
+    live = office.watch()
     for (sender, body, status, events, mark, mod) in [
       (script, marked(october, "true"), 200, 1, "true", "0.72"),
       (script, marked(undated, "null"), 200, 1, "true", "0.73"),
@@ -225,7 +220,7 @@ test "a carrier marks its own claim medical-only, and only an accepted revision 
     ] {
       reply = sender.post("/revisions", body)
       expect Int(reply.status()) == status
-      if status == 409 { expect reply.text_at("error") == "outdated" }
+      if status == 409 { expect_conflict(reply, "outdated") }
       expect live.read_for(2s).size == events
       sheet = office.worksheet()
       expect sheet.json_at("claims.0.medical_only") == mark and sheet.text_at("mod") == mod

@@ -1,6 +1,6 @@
 // Helpers for the tests that run the real server on a simulated network, disk and clock.
 import json
-import server/scenarios { Reply, TestClient, anonymous, as_user }
+import server/scenarios { OpenStream, Reply, TestClient, anonymous, as_user }
 import ./main
 
 pub fn with_server(scene: fn()) {
@@ -15,6 +15,26 @@ pub fn log_in(name: Str) -> TestClient {
 pub fn add_rater(admin: TestClient, name: Str) -> Text {
   body = json.object().put("name", name).put("password", "{name} password").finish()
   admin.post("/raters", body).text_at("id")
+}
+
+// Expects a 400 that names this field, and whose message has `rule` in it.
+pub fn expect_refusal(reply: Reply, field: Str, rule: Str = "") {
+  expect reply.status() == 400 and reply.text_at("field") == field
+  expect reply.text_at("message").contains(rule)
+}
+
+// Expects a 409 with this code, and whose message has `detail` in it.
+pub fn expect_conflict(reply: Reply, code: Str, detail: Str = "") {
+  expect reply.status() == 409 and reply.text_at("error") == code
+  expect reply.text_at("message").contains(detail)
+}
+
+// Opens the events of the worksheet of the employer at this path, and reads the first. A stream
+// always begins with one, so that a reconnect misses nothing.
+pub fn watch(rater: TestClient, employer: Str) -> OpenStream {
+  live = rater.stream("{employer}/worksheet/changes")
+  expect live.read_for(1s).size == 1
+  live
 }
 
 pub const sample_plan = `{"name":"2027","split_point":15000,"bands":[`
@@ -46,9 +66,11 @@ pub fn payroll_of(dollars: Int) -> Text {
   "\{\"payroll\":{dollars},\"expected_loss_rate\":1,\"discount_ratio\":0.4}"
 }
 
-pub fn add_carrier(admin: TestClient, name: Str) -> Text {
-  admin.post("/carriers", json.object().put("name", name).finish()).text_at("id")
+pub fn post_carrier(admin: TestClient, name: Str) -> Reply {
+  admin.post("/carriers", json.object().put("name", name).finish())
 }
+
+pub fn add_carrier(admin: TestClient, name: Str) -> Text { post_carrier(admin, name).text_at("id") }
 
 pub fn rename_carrier(admin: TestClient, carrier_id: Str, name: Str) -> Reply {
   admin.patch("/carriers/{carrier_id}", json.object().put("name", name).finish())
@@ -111,6 +133,8 @@ pub fn Office.enter_one_claim(self) -> Text {
 pub fn Office.change_plan(self, body: Str) -> Reply { @admin.patch("/plans/{@plan_id}", body) }
 
 pub fn Office.worksheet(self) -> Reply { @admin.get("{@acme}/worksheet") }
+
+pub fn Office.watch(self) -> OpenStream { watch(@admin, @acme) }
 
 pub fn add_key(admin: TestClient, carrier_id: Str) -> Reply {
   admin.post("/carriers/{carrier_id}/keys", `{"label":"nightly","password":"admin password"}`)

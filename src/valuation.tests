@@ -1,5 +1,5 @@
 import server/scenarios { move_clock }
-import ./scenes { Office, open_office, with_server }
+import ./scenes { expect_refusal, Office, open_office, with_server }
 
 with scenarios
 
@@ -48,8 +48,7 @@ test "a date that's unreal, in another form or too far ahead gets 400 naming its
         admin.patch(path, "\{{fields}}"),
         script.post("/revisions", "\{\"number\":\"WC-1\",{fields}}"),
       ] {
-        expect (date, reply.status()) == (date, 400)
-        expect reply.text_at("field") == "valued_on"
+        expect_refusal(reply, "valued_on")
       }
     }
 
@@ -61,8 +60,7 @@ test "a revision's date is checked before its claim is looked for" {
   with_server(() => {
     office = open_office()
     _ = office.enter_one_claim()
-    refused = scenes.revise_on(office.script(), "WC-9", 1, "2999-01-01")
-    expect refused.status() == 400 and refused.text_at("field") == "valued_on"
+    expect_refusal(scenes.revise_on(office.script(), "WC-9", 1, "2999-01-01"), "valued_on")
   })
 }
 

@@ -152,8 +152,7 @@ test "a new date alone refreshes the worksheet, and leaves the mod" {
     office = open_office()
     largest = office.enter_sample()
     totals = office.worksheet().json_at("totals")
-    live = office.admin.stream("{office.acme}/worksheet/changes")
-    expect live.read_for(2s).size == 1
+    live = office.watch()
     for date in [`"2026-11-30"`, "null"] {
       expect office.admin.patch(largest, "\{\"valued_on\":{date}}").status() == 200
       expect live.read_for(2s).size == 1
@@ -176,8 +175,7 @@ test "a carrier's new name shows in its employers' worksheets, and changes no cl
     expect admin.post("{bolt}/claims", claim_of(harbor, "B-1", 9_000)).status() == 201
     (first, bolt_sheet) = (office.worksheet(), admin.get("{bolt}/worksheet").body)
     claims = admin.get("{acme}/claims").body
-    live = admin.stream("{acme}/worksheet/changes")
-    expect live.read_for(2s).size == 1
+    live = office.watch()
 
     expect rename_carrier(admin, carrier_id, "Mutual").status() == 200
     expect rename_carrier(admin, carrier_id, "Harbor").status() == 409
@@ -224,10 +222,7 @@ test "an open worksheet hears of each change behind it, and of no other" {
     Office { admin, plan_id, carrier_id, acme } = office
     _ = office.enter_sample()
     script = office.script()
-    live = admin.stream("{acme}/worksheet/changes")
-
-    // It always begins with one, so that a reconnect misses nothing.
-    expect live.read_for(2s).size == 1
+    live = office.watch()
 
     expect scenes.revise(script, "WC-3", 165_000).status() == 200
     expect live.next(2s).contains("changed")

@@ -1,6 +1,6 @@
 // A scene begins on 2027-03-01.
-import server/scenarios { Reply, move_clock }
-import ./scenes { claim_of, Office, open_office, payroll_of, with_server }
+import server/scenarios { move_clock }
+import ./scenes { claim_of, expect_refusal, Office, open_office, payroll_of, with_server }
 
 with scenarios
 
@@ -8,11 +8,6 @@ test "next year begins at midnight in UTC" {
   for (now, next_year) in [("2027-12-31T23:59:59.999Z", 2028), ("2028-01-01T00:00:00Z", 2029)] {
     expect latest(time.parse(now) else panic("it's a time")) == next_year
   }
-}
-
-fn expect_refusal(reply: Reply, field: Str, rule: Str) {
-  expect reply.status() == 400 and reply.text_at("field") == field
-  expect reply.text_at("message").contains(rule)
 }
 
 test "a claim's year may be next year, and no later" {
