@@ -2,7 +2,7 @@ import tasks
 import server/scenarios { kill, start }
 import ./scenes {
   add_carrier, add_employer, claim_of, expect_conflict, expect_refusal, Office, open_office,
-  with_server,
+  with_field, with_server,
 }
 
 with scenarios
@@ -37,7 +37,7 @@ test "a rater gives a claim a date, keeps it, moves it back and clears it" {
     expect admin.post("{acme}/claims", claim_of(carrier_id, "WC-1", 1)).json_at("valued_on")
       == "null"
 
-    dated = claim_of(carrier_id, "WC-2", 1).replace("}", `,"valued_on":"2026-12-15"}`)
+    dated = with_field(claim_of(carrier_id, "WC-2", 1), "valued_on", `"2026-12-15"`)
     added = admin.post("{acme}/claims", dated)
     expect added.text_at("valued_on") == "2026-12-15"
     for (change, date) in [
@@ -105,7 +105,7 @@ test "a rater's old copy, sent with its version, doesn't undo a revision" {
     expect admin.get("{acme}/claims").int_at("items.0.version") == 2
 
     (_, fields) = first.cut(',')  // all but its id
-    refused = admin.patch(path, "\{{fields else ""}".replace(`"year":2024`, `"year":2025`))
+    refused = admin.patch(path, with_field("\{{fields else ""}", "year", "2025"))
     expect_conflict(refused, "claim_changed")
     expect office.worksheet().text_at("mod") == "1.06"
 
@@ -131,7 +131,7 @@ test "a claim's version starts at 1, and a change can't choose it" {
   with_server(() => {
     Office { admin, carrier_id, acme, .. } = open_office()
     body = claim_of(carrier_id, "WC-1", 1)
-    expect admin.post("{acme}/claims", body.replace("}", `,"version":7}`)).status() == 400
+    expect admin.post("{acme}/claims", with_field(body, "version", "7")).status() == 400
     added = admin.post("{acme}/claims", body)
     expect added.int_at("version") == 1
 

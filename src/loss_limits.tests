@@ -4,7 +4,7 @@ import tasks
 import server/scenarios { Reply, kill, start }
 import ./scenes {
   claim_of, expect_refusal, limited_plan, marked, Office, open_office, plan_with_maximums, revise,
-  sample_plan, with_server,
+  sample_plan, with_field, with_server,
 }
 
 with scenarios
@@ -74,12 +74,12 @@ test "a new plan's loss limit is an amount, and at least its split point" {
     Office { admin, plan_id, .. } = open_office()
     expect admin.get("/plans/{plan_id}").json_at("loss_limit") == "null"
     for bad in ["14999.99", "-1", "15000.001", "1000000000000", "true", `""`] {
-      body = sample_plan.replace(`"bands"`, "\"loss_limit\":{bad},\"bands\"")
+      body = with_field(sample_plan, "loss_limit", bad)
       expect_refusal(admin.post("/plans", body), "loss_limit")
     }
 
     expect admin.get("/plans").int_at("items.size") == 1
-    added = admin.post("/plans", sample_plan.replace(`"bands"`, `"loss_limit":15000,"bands"`))
+    added = admin.post("/plans", with_field(sample_plan, "loss_limit", "15000"))
     expect admin.get("/plans/{added.text_at("id")}").json_at("loss_limit") == "15000.00"
   })
 }
@@ -117,7 +117,7 @@ test "a medical-only claim counts for the plan's share, to a fraction of a cent"
     expect live.read_for(2s).is_empty()
     live.close()
 
-    small = claim_of(carrier_id, "WC-2", 1_000, year: 2025).replace(":1000}", ":1000.01}")
+    small = with_field(claim_of(carrier_id, "WC-2", 0, year: 2025), "reported_value", "1000.01")
     expect admin.post("{acme}/claims", marked(small, "true")).status() == 201
     sheet = office.worksheet()
     expect sheet.text_at("claims.1.counted_primary") == "300.003"
@@ -181,7 +181,8 @@ test "a bad share or mark gets 400 naming its field, and changes nothing" {
     before = office.worksheet().body
     for bad in ["1.0001", "0.12345", "-0.0001", "true", `""`] {
       expect_refusal(office.change_plan("\{\"medical_only_share\":{bad}}"), "medical_only_share")
-      expect_refusal(admin.post("/plans", limited_plan.replace("0.3", bad)), "medical_only_share")
+      body = with_field(limited_plan(), "medical_only_share", bad)
+      expect_refusal(admin.post("/plans", body), "medical_only_share")
     }
 
     for bad in [`"yes"`, `"true"`, `""`, "1", "0", "[]", `{}`] {

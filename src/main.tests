@@ -4,7 +4,8 @@ import server/access_test { Customer }
 import server/request_search
 import server/scenarios
 import ./scenes {
-  add_carrier, add_employer, add_key, add_rater, log_in, Office, script_with, with_server,
+  add_carrier, add_employer, add_key, add_rater, limited_plan, log_in, Office, script_with,
+  with_field, with_server,
 }
 
 with scenarios
@@ -16,8 +17,8 @@ fn set_up(name: Str) -> Customer {
   spare_id = add_rater(admin, "{name}spare")
   (rater, spare) = (log_in(name), log_in("{name}spare"))
   _ = admin.delete("/raters/{spare_id}")
-  plan_id = rater.post("/plans", scenes.limited_plan).text_at("id")
-  _ = rater.patch("/plans/{plan_id}", scenes.limited_plan.replace("15000", "16000"))
+  plan_id = rater.post("/plans", limited_plan()).text_at("id")
+  _ = rater.patch("/plans/{plan_id}", with_field(limited_plan(), "split_point", "16000"))
   carrier_id = add_carrier(admin, "{name} mutal")
   _ = scenes.rename_carrier(admin, carrier_id, "{name} mutual")
   _ = Office {

@@ -284,7 +284,8 @@ fn Model.apply(edit self, server: Server, change: Edit) {
     }
     :set_maximums(plan, first, second) => {
       whole = scenes.plan_with_maximums(as_json(two_places(first)), as_json(two_places(second)))
-      bands = whole.replace(`"split_point":15000,`, "")
+      bands =
+        json.object().put("bands", json.parse(whole).at("bands").decode<json.RawJson>()).finish()
       expect rater.patch("/plans/{plan_ids[plan]}", bands).status() == 200
       @settings[plan].maximums = [first, second]
     }

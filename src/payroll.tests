@@ -1,7 +1,8 @@
 import tasks
 import server/scenarios
 import ./scenes {
-  add_employer, add_plan, expect_conflict, log_in, Office, open_office, payroll_of, with_server,
+  add_employer, add_plan, expect_conflict, log_in, Office, open_office, payroll_of, with_field,
+  with_server,
 }
 
 with scenarios
@@ -32,7 +33,7 @@ test "a payroll row needs an employer, and figures that are in range" {
     row = "{add_employer(admin, "Acme", add_plan(admin))}/payroll/2024/8810"
     expect admin.put("/employers/unknown/payroll/2024/8810", payroll_of(1)).status() == 404
     expect admin.put(row, payroll_of(-1)).status() == 400
-    expect admin.put(row, payroll_of(1).replace("0.4", "1.01")).status() == 400
+    expect admin.put(row, with_field(payroll_of(1), "discount_ratio", "1.01")).status() == 400
   })
 }
 

@@ -1,5 +1,5 @@
 import server/scenarios { anonymous }
-import ./scenes { log_in, sample_plan, with_server }
+import ./scenes { expect_refusal, log_in, sample_plan, with_field, with_server }
 
 with scenarios
 
@@ -16,16 +16,16 @@ test "only someone who is signed in can add a plan" {
 test "a plan with a gap, a tie or a figure out of range is refused" {
   with_server(() => {
     admin = log_in("admin")
-    for (good, bad) in [
-      (`from":0`, `from":1`),
-      (`from":50000`, `from":0`),
-      ("0.05", "1.0001"),
-      ("0.05", "0.00005"),
-      ("20000", "-0.01"),
-      ("15000", "15000.005"),
-      ("15000", "1000000000000"),
+    for (path, bad, field) in [
+      ("bands.0.expected_losses_from", "1", "bands"),
+      ("bands.1.expected_losses_from", "0", "bands"),
+      ("bands.0.weighting", "1.0001", "bands[0].weighting"),
+      ("bands.0.weighting", "0.00005", "bands[0].weighting"),
+      ("bands.0.ballast", "-0.01", "bands[0].ballast"),
+      ("split_point", "15000.005", "split_point"),
+      ("split_point", "1000000000000", "split_point"),
     ] {
-      expect admin.post("/plans", sample_plan.replace(good, bad)).status() == 400
+      expect_refusal(admin.post("/plans", with_field(sample_plan, path, bad)), field)
     }
 
     expect admin.post("/plans", `{"name":"2027","split_point":1,"bands":[]}`).status() == 400

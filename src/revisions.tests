@@ -1,10 +1,9 @@
-import json
 import tasks
 import server/scenarios { TestClient, anonymous, kill, start }
 import server/two_worlds
 import ./scenes {
   add_carrier, add_key, claim_of, expect_conflict, marked, Office, open_office, revise_on,
-  script_with, with_server,
+  script_with, with_field, with_server,
 }
 
 with scenarios
@@ -153,13 +152,7 @@ test "a claim that's deleted and added again is new, so its old correction holds
     expect office.worksheet().text_at("mod") == "0.66"
     expect revise_on(script, "WC-1", 65_000, "2026-10-31").status() == 404
 
-    body = json.object()
-      .put("carrier_id", carrier_id)
-      .put("number", "WC-1")
-      .put("year", 2024)
-      .put("reported_value", 265_000)
-      .put("valued_on", "2026-10-31")
-      .finish()
+    body = with_field(claim_of(carrier_id, "WC-1", 265_000), "valued_on", `"2026-10-31"`)
     added = admin.post("{acme}/claims", body)
     expect added.status() == 201 and added.int_at("version") == 1
     expect revise_on(script, "WC-1", 65_000, "2026-10-31").status() == 200

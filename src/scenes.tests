@@ -37,20 +37,30 @@ pub fn watch(rater: TestClient, employer: Str) -> OpenStream {
   live
 }
 
+// Returns `body` with this JSON at a path such as "bands.1.max_mod", whether or not it had that
+// field. Numbers stay exactly as they're written.
+pub fn with_field(body: Str, path: Str, value: Str) -> Text {
+  var tree = json.Tree.read_json(body) else panic("the body is JSON")
+  field = json.Tree.read_json(value) else panic("the value is JSON")
+  if not tree.put_at(path.split('.').list(), field) { panic("the path leads into the body") }
+  tree.json()
+}
+
+expect with_field(`{"a":[{"b":0.10}]}`, "a.0.c", "1.00") == `{"a":[{"b":0.10,"c":1.00}]}`
+
 pub const sample_plan = `{"name":"2027","split_point":15000,"bands":[`
   + `{"expected_losses_from":0,"weighting":0.05,"ballast":20000},`
   + `{"expected_losses_from":50000,"weighting":0.10,"ballast":25000}]}`
 
-// The same, with every optional setting.
-pub const limited_plan = sample_plan
-  .replace(`"bands"`, `"loss_limit":200000,"medical_only_share":0.3,"bands"`)
-  .replace("25000}", `25000,"max_mod":1.25}`)
-
 // `sample_plan`, with this JSON for each band's maximum.
 pub fn plan_with_maximums(first: Str, second: Str) -> Text {
-  sample_plan
-    .replace("20000}", "20000,\"max_mod\":{first}}")
-    .replace("25000}", "25000,\"max_mod\":{second}}")
+  with_field(with_field(sample_plan, "bands.0.max_mod", first), "bands.1.max_mod", second)
+}
+
+// `sample_plan`, with every optional setting.
+pub fn limited_plan() -> Text {
+  limited = with_field(sample_plan, "loss_limit", "200000")
+  with_field(with_field(limited, "medical_only_share", "0.3"), "bands.1.max_mod", "1.25")
 }
 
 // Adds an employer whose experience period is 2023 to 2025, and returns its path.
@@ -87,7 +97,7 @@ pub fn claim_of(carrier_id: Str, number: Str, dollars: Int, year: Int = 2024) ->
 
 // Adds `medical_only`, with this JSON, to a claim or a revision.
 pub fn marked(body: Str, medical_only: Str) -> Text {
-  body.replace("}", ",\"medical_only\":{medical_only}}")
+  with_field(body, "medical_only", medical_only)
 }
 
 // An office with one plan, one carrier and one employer, who has no payroll or claims yet.

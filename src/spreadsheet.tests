@@ -2,7 +2,9 @@ import csv
 import server/scenarios
 import ./losses { Exposure }
 import ./bands as plan { Band, Bands }
-import ./scenes { add_carrier, claim_of, limited_plan, Office, open_office, with_server }
+import ./scenes {
+  add_carrier, claim_of, limited_plan, Office, open_office, with_field, with_server,
+}
 import ./state { Carrier, Claim, ClaimNumber, Employer, Plan, State }
 
 with scenarios
@@ -61,7 +63,7 @@ test "the download shows what each claim counts for, and the plan's limits" {
   with_server(() => {
     office = open_office()
     Office { admin, acme, .. } = office
-    expect office.change_plan(limited_plan.replace("1.25", "1.00")).status() == 200
+    expect office.change_plan(with_field(limited_plan(), "bands.1.max_mod", "1.00")).status() == 200
     expect admin.patch(office.enter_one_claim(), `{"reported_value":2000000}`).status() == 200
     second = office.add_claim("WC-2", 20_000, year: 2025)
     expect admin.patch(second, `{"medical_only":true}`).status() == 200
