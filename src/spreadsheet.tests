@@ -1,11 +1,10 @@
 import csv
 import server/scenarios
-import ./losses { Exposure }
-import ./bands as plan { Band, Bands }
+import ./samples { claim_row, exposure, office_state, plain_plan }
 import ./scenes {
   add_carrier, claim_of, limited_plan, Office, open_office, with_field, with_server,
 }
-import ./state { Carrier, Claim, ClaimNumber, Employer, Plan, State }
+import ./state { Claim, ClaimNumber, Plan }
 
 with scenarios
 
@@ -158,16 +157,10 @@ fn altered_texts(n: Number, month: Str) -> List<Text> {
 // The cells of a worksheet that has this text wherever a person can enter it, and in how many
 // places that is.
 fn cells_with_names(text: Str) -> (List<Text>, Int) {
-  var state = State {}
-  bands: Bands = [Band { expected_losses_from: 0, weighting: 0.1, ballast: 1_000 }]
-  state.plans.insert("plan", Plan { name: text, split_point: 15_000, bands })
-  state.employers.insert("acme", Employer { name: text, plan_id: "plan", first_year: 2023 })
-  state.carriers.insert("mutual", Carrier { name: text })
-  exposure = Exposure { payroll: 1_000, expected_loss_rate: 1, discount_ratio: 0.4 }
+  var state = office_state(Plan { ..plain_plan, name: text }, employer: text, carrier: text)
   state.payroll.insert(("acme", 2023, text), exposure)
   number: ClaimNumber = if text.has(' ') { "X" } else { text }
-  row = Claim { carrier_id: "mutual", number, year: 2023, reported_value: 500 }
-  state.claims.insert(("acme", "0"), row)
+  state.claims.insert(("acme", "0"), Claim { ..claim_row("mutual", 0), number })
 
   var file = of(worksheet.compute(state, "acme", Moment.epoch()))
   (

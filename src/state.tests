@@ -1,22 +1,12 @@
 // These tests break each rule in `State.rules` on purpose. The routes never do, so nothing else
 // would notice if a rule were weakened or removed.
 import ./claim_edits
-import ./bands as plan { Band }
-
-const exposure = Exposure { payroll: 1_000, expected_loss_rate: 1, discount_ratio: 0.4 }
-
-fn claim_of(carrier_id: Str, number: Int) -> Claim {
-  Claim { carrier_id, number: "WC-{number}", year: 2023, reported_value: 500 }
-}
+import ./samples { claim_row, exposure, office_state }
 
 fn sample_state() -> State {
-  var state = State {}
-  bands: Bands = [Band { expected_losses_from: 0, weighting: 0.1, ballast: 1_000 }]
-  state.plans.insert("plan", Plan { name: "2027", split_point: 15_000, bands })
-  state.employers.insert("acme", Employer { name: "Acme", plan_id: "plan", first_year: 2023 })
+  var state = office_state()
   state.payroll.insert(("acme", 2023, "0"), exposure)
-  state.carriers.insert("mutual", Carrier { name: "Mutual" })
-  state.claims.insert(("acme", "0"), claim_of("mutual", 0))
+  state.claims.insert(("acme", "0"), claim_row("mutual", 0))
   state
 }
 
@@ -42,7 +32,7 @@ const same_versions = "a change to a carrier raises its employers' versions"
 
 test "a figure can't change unless its worksheet's version does" {
   expect broken_by(state => state.claims.remove(("acme", "0"))) == same_version
-  expect broken_by(state => state.claims.insert(("acme", "1"), claim_of("mutual", 1)))
+  expect broken_by(state => state.claims.insert(("acme", "1"), claim_row("mutual", 1)))
     == same_version
   expect broken_by(state => {
     _ = state.claims.update(("acme", "0"), it => {
@@ -63,7 +53,7 @@ test "a figure can't change unless its worksheet's version does" {
   expect broken_by(state => state.carriers.put("mutual", Carrier { name: "Other" }))
     == same_versions
   expect broken_by(state => state.save_carrier("mutual", Carrier { name: "Other" })) is none
-  expect broken_by(state => state.save_claim("acme", "1", claim_of("mutual", 1))) is none
+  expect broken_by(state => state.save_claim("acme", "1", claim_row("mutual", 1))) is none
 }
 
 test "no row is left pointing at nothing" {
@@ -71,9 +61,9 @@ test "no row is left pointing at nothing" {
   expect broken_by(state => state.employers.remove("acme")) == same_version
   expect broken_by(state => state.carriers.remove("mutual")) == same_versions
   expect broken_by(state => state.payroll.insert(("unknown", 2023, "0"), exposure)) == same_version
-  expect broken_by(state => state.claims.insert(("unknown", "1"), claim_of("mutual", 1)))
+  expect broken_by(state => state.claims.insert(("unknown", "1"), claim_row("mutual", 1)))
     == same_version
-  expect broken_by(state => state.save_claim("acme", "1", claim_of("unknown", 1)))
+  expect broken_by(state => state.save_claim("acme", "1", claim_row("unknown", 1)))
     == "a claim's carrier exists"
   expect broken_by(state => {
     state.employers.insert("bolt", Employer { name: "Bolt", plan_id: "unknown", first_year: 2023 })
@@ -130,7 +120,7 @@ test "no plan's loss limit is below its split point" {
 }
 
 fn date_claim(edit state: State, date: Str) {
-  state.save_claim("acme", "0", Claim { ..claim_of("mutual", 0), valued_on: Date.parse(date) })
+  state.save_claim("acme", "0", Claim { ..claim_row("mutual", 0), valued_on: Date.parse(date) })
 }
 
 test "no claim is given a date after tomorrow" {
@@ -141,7 +131,7 @@ test "no claim is given a date after tomorrow" {
 
 test "no claim or new payroll row is given a year after next year, but one may keep it" {
   var before = sample_state()
-  mistyped = Claim { ..claim_of("mutual", 1), year: 2042 }
+  mistyped = Claim { ..claim_row("mutual", 1), year: 2042 }
   before.claims.insert(("acme", "1"), mistyped)
   before.payroll.insert(("acme", 2042, "0"), exposure)
   for (year, is_broken) in [(2028, false), (2029, true), (2042, false)] {
@@ -161,7 +151,7 @@ test "a claim's version starts at 1, and rises by one with each change" {
     (1, 1, false),
     (1, 2, true),
   ] {
-    row = Claim { ..claim_of("mutual", number), reported_value: 1, version }
+    row = Claim { ..claim_row("mutual", number), reported_value: 1, version }
     expect broken_by(state => {
       state.claims.put(("acme", "{number}"), row)
       state.mark_changed("acme")
@@ -171,7 +161,7 @@ test "a claim's version starts at 1, and rises by one with each change" {
 
 test "a correction stands until its claim's date changes, and no longer" {
   corrected = Claim {
-    ..claim_of("mutual", 0),
+    ..claim_row("mutual", 0),
     valued_on: Date.parse("2026-10-31"),
     is_corrected: true,
   }
@@ -203,7 +193,7 @@ test "an employer has at most 5,000 payroll rows" {
 
 fn fill_claims(edit state: State, rows: Int) {
   for number in 1..rows {
-    state.claims.insert(("acme", "{number}"), claim_of("mutual", number))
+    state.claims.insert(("acme", "{number}"), claim_row("mutual", number))
   }
 
   state.mark_changed("acme")

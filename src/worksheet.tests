@@ -1,26 +1,13 @@
-import ./losses { Exposure }
-import ./bands as plan { Band, Bands }
-import ./state { Carrier, Employer, Plan }
+import ./samples { claim_row, exposure, office_state, plain_plan }
+import ./state { Plan }
 
 test "50,000 of the largest medical-only claims get an exact worksheet" {
   set_time_limit(120s)
-  var state = State {}
-  bands: Bands = [Band { expected_losses_from: 0, weighting: 0.1, ballast: 25_000 }]
-  state.plans.insert("plan", Plan {
-    name: "2027",
-    split_point: 15_000,
-    bands,
-    medical_only_share: 0.9999,
-  })
-
-  state.employers.insert("acme", Employer { name: "Acme", plan_id: "plan", first_year: 2023 })
-  state.carriers.insert("mutual", Carrier { name: "Mutual" })
-  exposure = Exposure { payroll: 7_500_000, expected_loss_rate: 1, discount_ratio: 0.4 }
-  state.payroll.insert(("acme", 2023, "8810"), exposure)
+  var state = office_state(Plan { ..plain_plan, medical_only_share: 0.9999 })
+  state.payroll.insert(("acme", 2023, "8810"), Exposure { ..exposure, payroll: 7_500_000 })
   for at in 0..50_000 {
     state.claims.insert(("acme", "{at}"), Claim {
-      carrier_id: "mutual",
-      number: "WC-{at}",
+      ..claim_row("mutual", at),
       year: 2024,
       reported_value: 999_999_999_999.99,
       medical_only: true,
