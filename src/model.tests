@@ -1,6 +1,9 @@
 // Runs generated edits on both the server and a plain model of SPEC.md and NOTES.md, which shares
 // no code with it. This covers what the proofs leave out: that each route saves what it was sent,
 // and the cache, the events and the CSV.
+//
+// `Server.send` makes an edit's request, `Model.apply` has the rules for it, and
+// `Figures.expect_in` says what the worksheet should then show.
 import csv
 import json
 import server/scenarios { Reply, TestClient, kill, start }
@@ -56,17 +59,36 @@ type Edit =
 
 type Edits = List<Edit> where it.size <= 12
 
+// The place in `Model.claims` of the claim that it's about, if it picks one that way.
+fn Edit.claim_at(self) -> Which? {
+  match self {
+    :correct_claim(at, _, _, _)
+      | :revalue_claim(at, _, _)
+      | :date_claim(at, _)
+      | :mark_claim(at, _)
+      | :remove_claim(at)
+      | :resend(at, _) => at
+    else => none
+  }
+}
+
 data ModelRow { employer: Int, year: Int, code: Code, dollars: Int }
 
 data ModelClaim {
   id: Text,
   employer: Int,
-  carrier: Int,
-  number: Int,
+  carrier: Which,
+  number: Which,
   year: Int,
   cents: Int,
-  month: Int?,
+  month: Month?,
   medical_only: Bool = false,
+  version: Int = 1,
+  is_corrected: Bool = false,  // so it refuses a revision with its own date
+}
+
+fn ModelClaim.resent(self, cents: Cents) -> Edit {
+  :revise(@carrier, @number, cents, @month, false)
 }
 
 data ModelPlan {
@@ -83,8 +105,26 @@ data Model {
   names: List<Text> = ["Carrier A", "Carrier B"],
   payroll: List<ModelRow> = [],
   claims: List<ModelClaim> = [],
-  corrected: Set<Text> = Set(),      // the ids of claims that refuse a revision with their own date
-  versions: Map<Text, Int> = Map(),  // by each claim's id
+}
+
+fn in_dollars(cents: Int) -> Text { "{cents / 100}.{(cents % 100).zero_pad(2)}" }
+
+fn date_in(month: Int?) -> Text? { month.map(number => "2026-{number}-01") }
+
+fn as_json(text: Text?) -> Text { text.map(it => json.quote(it)) else "null" }
+
+fn date_json(month: Int?) -> Text { as_json(date_in(month)) }
+
+fn two_places(units: Int?) -> Text? { units.map(it => in_dollars(it)) }
+
+fn four_places(units: Int?) -> Text? {
+  units.map(it => "{it / 10_000}.{(it % 10_000).zero_pad(4)}")
+}
+
+// Millionths of a dollar, with any fraction of a cent.
+fn in_full(millionths: Int) -> Text {
+  fraction = ".{(millionths % 10_000).zero_pad(4)}".trim_chars("0")
+  "{in_dollars(millionths / 10_000)}{fraction[1..]}"
 }
 
 data Server {
@@ -111,210 +151,208 @@ fn set_up() -> Server {
   }
 }
 
-fn in_dollars(cents: Int) -> Text { "{cents / 100}.{(cents % 100).zero_pad(2)}" }
-
-fn date_in(month: Int?) -> Text? { month.map(number => "2026-{number}-01") }
-
-fn as_json(text: Text?) -> Text { text.map(it => json.quote(it)) else "null" }
-
-fn date_json(month: Int?) -> Text { as_json(date_in(month)) }
-
-fn two_places(units: Int?) -> Text? { units.map(it => in_dollars(it)) }
-
-fn four_places(units: Int?) -> Text? {
-  units.map(it => "{it / 10_000}.{(it % 10_000).zero_pad(4)}")
+// Returns the reply, or none for a crash. `claims` are those that an edit's `at` counts in.
+fn Server.send(self, change: Edit, claims: [ModelClaim]) -> Reply? {
+  body = json.object()
+  match change {
+    :put_payroll(employer, year, code, thousands) =>
+      @rater.put(@payroll_path(employer, year, code), payroll_of(thousands * 1_000))
+    :remove_payroll(employer, year, code) => @rater.delete(@payroll_path(employer, year, code))
+    :add_claim(employer, carrier, number, year, cents, month) => {
+      fields = @naming(carrier, number, year)
+        .put("reported_value", in_dollars(cents))
+        .put("valued_on", date_in(month))
+      @rater.post("{@employer_paths[employer]}/claims", fields.finish())
+    }
+    :correct_claim(at, carrier, number, year) =>
+      @patch(@claim_path(claims[at]), @naming(carrier, number, year))
+    :revalue_claim(at, cents, age) => {
+      version = age.map(behind => claims[at].version - behind)
+      @patch(
+        @claim_path(claims[at]),
+        body.put("reported_value", in_dollars(cents)).put("version", version),
+      )
+    }
+    :date_claim(at, month) => @patch(@claim_path(claims[at]), body.put("valued_on", date_in(month)))
+    :mark_claim(at, mark) => @patch(@claim_path(claims[at]), body.put("medical_only", mark))
+    :remove_claim(at) => @rater.delete(@claim_path(claims[at]))
+    :revise(carrier, number, cents, month, mark) => {
+      fields = body
+        .put("number", "wc-{number}")
+        .put("reported_value", in_dollars(cents))
+        .put("valued_on", date_in(month))
+        .put("medical_only", mark)
+      @scripts[carrier].post("/revisions", fields.finish())
+    }
+    :resend(at, cents) => @send(claims[at].resent(cents), claims)
+    :move_period(employer, year) => @patch(@employer_paths[employer], body.put("first_year", year))
+    :switch_plan(employer, plan) =>
+      @patch(@employer_paths[employer], body.put("plan_id", @plan_ids[plan]))
+    :move_split(plan, cents) => @patch_plan(plan, body.put("split_point", in_dollars(cents)))
+    :set_limit(plan, limit) => @patch_plan(plan, body.put("loss_limit", two_places(limit)))
+    :set_share(plan, share) => @patch_plan(plan, body.put("medical_only_share", four_places(share)))
+    :set_maximums(plan, first, second) =>
+      @patch_plan(plan, body.put("bands", bands_with(first, second)))
+    :rename(carrier, name) =>
+      scenes.rename_carrier(@rater, @carrier_ids[carrier], carrier_names[name])
+    :crash => {
+      kill()
+      start([])
+      none
+    }
+  }
 }
 
-// Millionths of a dollar, with any fraction of a cent.
-fn in_full(millionths: Int) -> Text {
-  fraction = ".{(millionths % 10_000).zero_pad(4)}".trim_chars("0")
-  "{in_dollars(millionths / 10_000)}{fraction[1..]}"
+fn Server.patch(self, path: Str, take body: json.Writer) -> Reply {
+  @rater.patch(path, body.finish())
 }
 
-// Sends one of a plan's settings, or null, and returns the status.
-fn Server.set(self, plan: Int, field: Str, value: Text?) -> Int {
-  @rater.patch("/plans/{@plan_ids[plan]}", "\{\"{field}\":{as_json(value)}}").status()
+fn Server.patch_plan(self, plan: Which, take body: json.Writer) -> Reply {
+  @patch("/plans/{@plan_ids[plan]}", body)
+}
+
+fn Server.payroll_path(self, employer: Which, year: Year, code: Code) -> Text {
+  "{@employer_paths[employer]}/payroll/{year}/{class_codes[code].lower_ascii()}"
+}
+
+fn Server.claim_path(self, row: ModelClaim) -> Text {
+  "{@employer_paths[row.employer]}/claims/{row.id}"
+}
+
+// The start of a claim's body.
+fn Server.naming(self, carrier: Which, number: Which, year: Year) -> json.Writer {
+  json.object()
+    .put("carrier_id", @carrier_ids[carrier])
+    .put("number", "WC-{number}")
+    .put("year", year)
+}
+
+fn bands_with(first: Maximum?, second: Maximum?) -> json.RawJson {
+  plan = scenes.plan_with_maximums(as_json(two_places(first)), as_json(two_places(second)))
+  json.parse(plan).at("bands").decode<json.RawJson>()
+}
+
+// Makes the edit unless it should be refused. Returns the status that it should get, or none for a
+// crash. `new_id` is for a claim that it adds.
+fn Model.apply(edit self, change: Edit, new_id: Str) -> Int? {
+  match change {
+    :put_payroll(employer, year, code, thousands) =>
+      @put_payroll(ModelRow { employer, year, code, dollars: thousands * 1_000 })
+    :remove_payroll(employer, year, code) => @remove_payroll(employer, year, code)
+    :add_claim(employer, carrier, number, year, cents, month) =>
+      @add_claim(ModelClaim { id: new_id, employer, carrier, number, year, cents, month })
+    :correct_claim(at, carrier, number, year) =>
+      @change_claim(at, ModelClaim { ..@claims[at], carrier, number, year })
+    :revalue_claim(_, _, some(age)) if age > 0 => 409
+    :revalue_claim(at, cents, _) => @change_claim(at, ModelClaim { ..@claims[at], cents })
+    :date_claim(at, month) => @change_claim(at, ModelClaim { ..@claims[at], month })
+    :mark_claim(at, mark) =>
+      @change_claim(at, ModelClaim { ..@claims[at], medical_only: mark == true })
+    :remove_claim(at) => {
+      _ = @claims.remove(at)
+      204
+    }
+    :revise(carrier, number, cents, month, mark) => @revise(carrier, number, cents, month, mark)
+    :resend(at, cents) => @apply(@claims[at].resent(cents), new_id)
+    :move_period(employer, year) => {
+      @first_years[employer] = year
+      200
+    }
+    :switch_plan(employer, plan) => {
+      @plans[employer] = plan
+      200
+    }
+    :move_split(plan, split_point) =>
+      @change_plan(plan, ModelPlan { ..@settings[plan], split_point })
+    :set_limit(plan, limit) => @change_plan(plan, ModelPlan { ..@settings[plan], limit })
+    :set_share(plan, share) => @change_plan(plan, ModelPlan { ..@settings[plan], share })
+    :set_maximums(plan, first, second) =>
+      @change_plan(plan, ModelPlan { ..@settings[plan], maximums: [first, second] })
+    :rename(carrier, name) => @rename(carrier, carrier_names[name])
+    :crash => none
+  }
+}
+
+fn Model.put_payroll(edit self, row: ModelRow) -> Int {
+  is_taken = row.code != 1 and @payroll.any(it => {
+    (it.employer, it.year) == (row.employer, row.year) and it.code != 1 and it.code != row.code
+  })
+
+  if is_taken { return 409 }
+  _ = @remove_payroll(row.employer, row.year, row.code)
+  @payroll.push(row)
+  @payroll.sort_by(it => (it.year, class_codes[it.code]))
+  200
+}
+
+fn Model.remove_payroll(edit self, employer: Int, year: Int, code: Code) -> Int {
+  at = @payroll.find_where(it => (it.employer, it.year, it.code) == (employer, year, code))
+    else return 404
+  _ = @payroll.remove(at)
+  204
 }
 
 fn Model.find_claim(self, carrier: Int, number: Int) -> Int? {
   @claims.find_where(it => it.carrier == carrier and it.number == number)
 }
 
-fn Model.version_of(self, row: ModelClaim) -> Int { @versions.get(row.id) else 1 }
-
-// Makes the edit in both, and expects the server to refuse just what the model does.
-fn Model.apply(edit self, server: Server, change: Edit) {
-  Server { rater, plan_ids, employer_paths, carrier_ids, scripts } = server
-  match change {
-    :put_payroll(employer, year, code, thousands) => {
-      path = "{employer_paths[employer]}/payroll/{year}/{class_codes[code].lower_ascii()}"
-      is_taken = code != 1 and @payroll.any(it => {
-        (it.employer, it.year) == (employer, year) and it.code != 1 and it.code != code
-      })
-
-      expect rater.put(path, payroll_of(thousands * 1_000)).status()
-        == if is_taken { 409 } else { 200 }
-      if is_taken { return }
-      @payroll.retain(it => (it.employer, it.year, it.code) != (employer, year, code))
-      @payroll.push(ModelRow { employer, year, code, dollars: thousands * 1_000 })
-      @payroll.sort_by(it => (it.year, class_codes[it.code]))
-    }
-    :remove_payroll(employer, year, code) => {
-      rows = @payroll.size
-      @payroll.retain(it => (it.employer, it.year, it.code) != (employer, year, code))
-      expect rater.delete(
-        "{employer_paths[employer]}/payroll/{year}/{class_codes[code].lower_ascii()}"
-      ).status() == if @payroll.size < rows { 204 } else { 404 }
-    }
-    :add_claim(employer, carrier, number, year, cents, month) => {
-      body = json.object()
-        .put("carrier_id", carrier_ids[carrier])
-        .put("number", "WC-{number}")
-        .put("year", year)
-        .put("reported_value", in_dollars(cents))
-        .put("valued_on", date_in(month))
-        .finish()
-      reply = rater.post("{employer_paths[employer]}/claims", body)
-      is_free = @find_claim(carrier, number) is none
-      expect reply.status() == if is_free { 201 } else { 409 }
-      if is_free {
-        @claims.push(ModelClaim {
-          id: reply.text_at("id"),
-          employer,
-          carrier,
-          number,
-          year,
-          cents,
-          month,
-        })
-      }
-    }
-    :correct_claim(at, carrier, number, year) => if at < @claims.size {
-      path = "{employer_paths[@claims[at].employer]}/claims/{@claims[at].id}"
-      body = json.object()
-        .put("carrier_id", carrier_ids[carrier])
-        .put("number", "WC-{number}")
-        .put("year", year)
-        .finish()
-      is_free = (@find_claim(carrier, number) else at) == at
-      expect rater.patch(path, body).status() == if is_free { 200 } else { 409 }
-      if is_free {
-        @claims[at] = ModelClaim { ..@claims[at], carrier, number, year }
-      }
-    }
-    :revalue_claim(at, cents, age) => if at < @claims.size {
-      path = "{employer_paths[@claims[at].employer]}/claims/{@claims[at].id}"
-      body = json.object()
-        .put("reported_value", in_dollars(cents))
-        .put("version", age.map(behind => @version_of(@claims[at]) - behind))
-        .finish()
-      is_current = (age else 0) == 0
-      expect rater.patch(path, body).status() == if is_current { 200 } else { 409 }
-      if is_current { @claims[at].cents = cents }
-    }
-    :date_claim(at, month) => if at < @claims.size {
-      path = "{employer_paths[@claims[at].employer]}/claims/{@claims[at].id}"
-      expect rater.patch(path, "\{\"valued_on\":{date_json(month)}}").status() == 200
-      @claims[at].month = month
-    }
-    :mark_claim(at, medical_only) => if at < @claims.size {
-      path = "{employer_paths[@claims[at].employer]}/claims/{@claims[at].id}"
-      expect rater.patch(path, "\{\"medical_only\":{json.encode(medical_only)}}").status() == 200
-      @claims[at].medical_only = medical_only == true
-    }
-    :remove_claim(at) => if at < @claims.size {
-      removed = @claims.remove(at)
-      expect rater.delete("{employer_paths[removed.employer]}/claims/{removed.id}").status() == 204
-    }
-    :revise(carrier, number, cents, month, medical_only) => {
-      body = json.object()
-        .put("number", "wc-{number}")
-        .put("reported_value", in_dollars(cents))
-        .put("valued_on", date_in(month))
-        .put("medical_only", medical_only)
-        .finish()
-      status = scripts[carrier].post("/revisions", body).status()
-      match @find_claim(carrier, number) {
-        none => { expect status == 404 }
-        some(at) if (month else 12) < (@claims[at].month else 10) => { expect status == 409 }
-        some(at)
-            if month is not none
-              and month == @claims[at].month
-              and @corrected.has(@claims[at].id) => {
-          expect status == 409
-        }
-        some(at) => {
-          expect status == 200
-          @claims[at].cents = cents
-          if month is not none { @claims[at].month = month }
-          if medical_only is some(mark) { @claims[at].medical_only = mark }
-        }
-      }
-    }
-    :resend(at, cents) => if at < @claims.size {
-      ModelClaim { carrier, number, month, .. } = @claims[at]
-      @apply(server, :revise(carrier, number, cents, month, false))
-    }
-    :move_period(employer, year) => {
-      expect rater.patch(employer_paths[employer], json.object().put("first_year", year).finish())
-          .status()
-        == 200
-      @first_years[employer] = year
-    }
-    :switch_plan(employer, plan) => {
-      expect rater.patch(
-        employer_paths[employer],
-        json.object().put("plan_id", plan_ids[plan]).finish(),
-      ).status() == 200
-      @plans[employer] = plan
-    }
-    :move_split(plan, cents) => {
-      fits = cents <= (@settings[plan].limit else cents)
-      expect server.set(plan, "split_point", in_dollars(cents)) == if fits { 200 } else { 400 }
-      if fits { @settings[plan].split_point = cents }
-    }
-    :set_limit(plan, limit) => {
-      fits = not (limit is some(cents) and cents < @settings[plan].split_point)
-      expect server.set(plan, "loss_limit", two_places(limit)) == if fits { 200 } else { 400 }
-      if fits { @settings[plan].limit = limit }
-    }
-    :set_share(plan, share) => {
-      expect server.set(plan, "medical_only_share", four_places(share)) == 200
-      @settings[plan].share = share
-    }
-    :set_maximums(plan, first, second) => {
-      whole = scenes.plan_with_maximums(as_json(two_places(first)), as_json(two_places(second)))
-      bands =
-        json.object().put("bands", json.parse(whole).at("bands").decode<json.RawJson>()).finish()
-      expect rater.patch("/plans/{plan_ids[plan]}", bands).status() == 200
-      @settings[plan].maximums = [first, second]
-    }
-    :rename(carrier, spelling) => {
-      name = carrier_names[spelling]
-      is_free = not name.equals_no_case_ascii(@names[1 - carrier])
-      expect scenes.rename_carrier(rater, carrier_ids[carrier], name).status()
-        == if is_free { 200 } else { 409 }
-      if is_free { @names[carrier] = name }
-    }
-    :crash => {
-      kill()
-      start([])
-    }
-  }
+fn Model.add_claim(edit self, row: ModelClaim) -> Int {
+  if @find_claim(row.carrier, row.number) is not none { return 409 }
+  @claims.push(row)
+  201
 }
 
-// What follows from an edit that altered a claim, whichever edit it was.
-fn Model.note_changes(edit self, before: Model, change: Edit) {
-  is_report = change is :resend(_, _) | :revise(_, _, _, some(_), _)
-  for row in @claims {
-    was = before.claims.first_where(it => it.id == row.id) else continue
-    if row != was { @versions[row.id] = before.version_of(was) + 1 }
-    if row.month != was.month {
-      _ = @corrected.swap_remove(row.id)
-    } else if not is_report and (row.cents, row.medical_only) != (was.cents, was.medical_only) {
-      @corrected.add(row.id)
-    }
+// `is_report` says that it's a revision with a date, which is never a correction.
+fn Model.change_claim(edit self, at: Int, take row: ModelClaim, is_report: Bool = false) -> Int {
+  if @find_claim(row.carrier, row.number) is some(holder) and holder != at { return 409 }
+  was = @claims[at]
+  if row != was { row.version += 1 }
+  if row.month != was.month {
+    row.is_corrected = false
+  } else if not is_report and (row.cents, row.medical_only) != (was.cents, was.medical_only) {
+    row.is_corrected = true
   }
+
+  @claims[at] = row
+  200
+}
+
+fn Model.revise(
+  edit self,
+  carrier: Int,
+  number: Int,
+  cents: Int,
+  month: Month?,
+  mark: Bool?,
+) -> Int {
+  at = @find_claim(carrier, number) else return 404
+  was = @claims[at]
+
+  // It can be out of date only if it and the claim both have a date.
+  if month is some(sent) and was.month is some(saved) {
+    if sent < saved or (sent == saved and was.is_corrected) { return 409 }
+  }
+
+  row = ModelClaim {
+    ..was,
+    cents,
+    month: month else was.month,
+    medical_only: mark else was.medical_only,
+  }
+
+  @change_claim(at, row, is_report: month is not none)
+}
+
+fn Model.change_plan(edit self, plan: Which, changed: ModelPlan) -> Int {
+  if changed.limit is some(limit) and limit < changed.split_point { return 400 }
+  @settings[plan] = changed
+  200
+}
+
+fn Model.rename(edit self, carrier: Which, name: Str) -> Int {
+  if name.equals_no_case_ascii(@names[1 - carrier]) { return 409 }
+  @names[carrier] = name
+  200
 }
 
 // All that's behind one employer's worksheet.
@@ -448,17 +486,17 @@ fn check_against_model(edits: [Edit]) {
     Server { rater, employer_paths, .. } = server
     var model = Model {}
     for change in opening.list() + edits {
+      if change.claim_at() is some(at) and at >= model.claims.size { continue }
       before = copy model
       streams = employer_paths.map(path => watch(rater, path))
-      model.apply(server, change)
-      model.note_changes(before, change)
+      reply = server.send(change, model.claims)
+      new_id = if reply is some(added) and added.status() == 201 { added.text_at("id") } else { "" }
+      expect reply?.status() == model.apply(change, new_id)
       for employer, path in employer_paths {
         figures = model.figures_of(employer)
         figures.expect_in(rater.get("{path}/worksheet"), rater.get("{path}/worksheet.csv"))
         listed = rater.get("{path}/claims")
-        for at, row in figures.claims {
-          expect listed.int_at("items.{at}.version") == model.version_of(row)
-        }
+        for at, row in figures.claims { expect listed.int_at("items.{at}.version") == row.version }
 
         if change is :crash { continue }
         has_changed = figures != before.figures_of(employer)
@@ -495,33 +533,47 @@ test "after any edits to one claim, the server agrees with the model" (edits: Cl
   }))
 }
 
-test "each kind of edit agrees with the model" {
-  check_against_model([
-    :revise(0, 0, 1_500_001, none, none),
-    :revise(0, 0, 7, 10, none),
-    :revise(0, 0, 1_500_001, 12, none),
-    :date_claim(0, 10),
-    :revise(0, 0, 1_500_002, 10, none),
-    :date_claim(0, none),
-    :revise(0, 1, 1, none, none),
-    :add_claim(0, 1, 0, 2024, 1, none),
-    :add_claim(0, 1, 1, 2023, 1_500_000, 12),
-    :correct_claim(0, 1, 0, 2024),
-    :correct_claim(1, 0, 1, 2026),
-    :crash,
-    :revise(1, 0, 5, none, none),
-    :revise(0, 1, 5, 11, none),
-    :move_period(1, 2024),
-    :move_split(1, 100),
-    :switch_plan(0, 1),
-    :move_split(0, 0),
-    :remove_claim(0),
-    :put_payroll(1, 2025, 0, 0),
-    :remove_payroll(0, 2023, 1),
-    :put_payroll(0, 2023, 2, 1),
-    :remove_payroll(0, 2023, 0),
-    :put_payroll(0, 2023, 3, 1),
-  ])
+const each_kind: [Edit] = [
+  :revise(0, 0, 1_500_001, none, none),
+  :revise(0, 0, 7, 10, none),
+  :revise(0, 0, 1_500_001, 12, none),
+  :date_claim(0, 10),
+  :revise(0, 0, 1_500_002, 10, none),
+  :date_claim(0, none),
+  :revise(0, 1, 1, none, none),
+  :add_claim(0, 1, 0, 2024, 1, none),
+  :add_claim(0, 1, 1, 2023, 1_500_000, 12),
+  :correct_claim(0, 1, 0, 2024),
+  :correct_claim(1, 0, 1, 2026),
+  :crash,
+  :revise(1, 0, 5, none, none),
+  :revise(0, 1, 5, 11, none),
+  :move_period(1, 2024),
+  :move_split(1, 100),
+  :switch_plan(0, 1),
+  :move_split(0, 0),
+  :remove_claim(0),
+  :put_payroll(1, 2025, 0, 0),
+  :remove_payroll(0, 2023, 1),
+  :put_payroll(0, 2023, 2, 1),
+  :remove_payroll(0, 2023, 0),
+  :put_payroll(0, 2023, 3, 1),
+  :revalue_claim(1, 3_000_000, 1),
+  :revalue_claim(1, 3_000_000, 0),
+  :resend(1, 1_500_000),
+  :mark_claim(1, true),
+  :set_limit(1, 2_500_000),
+  :set_share(1, 3_000),
+  :set_maximums(1, 100, 125),
+  :rename(1, 2),
+]
+
+test "each kind of edit agrees with the model" { check_against_model(each_kind) }
+
+fn Edit.kind(self) -> Text { "{self}".cut('(').0 }
+
+test "no kind of edit is missing from that test" (change: Edit) {
+  expect each_kind.any(it => it.kind() == change.kind())
 }
 
 test "each edit of a limit, a share, a maximum or a mark agrees with the model" {
