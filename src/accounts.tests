@@ -83,7 +83,7 @@ test "ADMIN_ROLE changes no existing account" {
   })
 }
 
-// A scene takes an empty value for unset, so test/upgrade.py tries that one.
+// A scene takes an empty value for unset, so test/admins.py tries that one.
 test "any other ADMIN_ROLE stops the service, and is named" {
   role = each("0", "101", "two", "-1", "1.5")
   scenarios.run(

@@ -1,36 +1,19 @@
 #!/usr/bin/env python3
 """Moves the data folder away from the built server and back, and watches /healthz."""
-import contextlib, http.client, json, os, subprocess, time
-
-ADMIN = {"name": "admin", "password": "admin password"}
-
-
-def call(token, method, path, body=None):
-    headers = {"content-type": "application/json"}
-    if token:
-        headers["authorization"] = f"Bearer {token}"
-    with contextlib.closing(http.client.HTTPConnection("127.0.0.1", os.environ["PORT"], timeout=60)) as connection:
-        connection.request(method, path, body and json.dumps(body), headers)
-        reply = connection.getresponse()
-        text = reply.read().decode()
-    return reply.status, text if path == "/healthz" else json.loads(text)
+import os, time
+from harness import ADMIN, call, hang_up, log_in, send, server
 
 
 def health():
-    return call(None, "GET", "/healthz")
+    hang_up()
+    return send(None, "GET", "/healthz")
 
 
-env = dict(os.environ, DATA="data", ADMIN_NAME=ADMIN["name"], ADMIN_PASSWORD=ADMIN["password"])
-with open("server.log", "a") as log:
-    server = subprocess.Popen([env["PROGRAM"]], env=env, stdout=subprocess.PIPE, stderr=log)
-try:
-    assert server.stdout.readline(), "the server didn't start"
-    admin = call(None, "POST", "/login", ADMIN)[1]["token"]
+with server():
+    admin = log_in()
 
     def add(path, **fields):
-        status, row = call(admin, "POST", path, fields)
-        assert status == 201, (path, status, row)
-        return row
+        return call(admin, "POST", path, fields, 201)
 
     plan = add("/plans", name="2027", split_point=15000, bands=[
         {"expected_losses_from": 0, "weighting": 0.05, "ballast": 20000},
@@ -43,19 +26,20 @@ try:
         row = {"payroll": 2500000, "expected_loss_rate": 1, "discount_ratio": 0.4}
         call(admin, "PUT", f"{acme}/payroll/{year}/8810", row)
 
-    def revise(value):
-        return call(key, "POST", "/revisions", {"number": "WC-1", "reported_value": value})[0]
+    def revise(value, status):
+        call(key, "POST", "/revisions", {"number": "WC-1", "reported_value": value}, status)
 
     def mod():
-        return call(admin, "GET", f"{acme}/worksheet")[1]["mod"]
+        return call(admin, "GET", f"{acme}/worksheet")["mod"]
 
-    assert revise(-1) == 400 and call(admin, "POST", "/carriers", {"name": "Mutual"})[0] == 409
+    revise(-1, 400)
+    call(admin, "POST", "/carriers", {"name": "Mutual"}, 409)
     time.sleep(1)
     assert health() == (200, "ok")
 
     os.rename("data", "moved")
     time.sleep(1)  # The store takes a few milliseconds to notice.
-    assert revise(265000) == 503
+    revise(265000, 503)
     time.sleep(1)
 
     # Each is a new connection, so they reach every core.
@@ -69,7 +53,5 @@ try:
         time.sleep(0.5)
 
     assert mod() == "0.86"
-    assert revise(265000) == 200 and mod() == "1.06"
-finally:
-    server.kill()
-    server.wait()
+    revise(265000, 200)
+    assert mod() == "1.06"

@@ -4,34 +4,12 @@
 It compares the worksheet with one worked out here in fractions, races revisions against readers on
 real cores, and checks that the figures survive a kill.
 """
-import csv, http.client, io, json, math, os, random, subprocess, threading, time
+import csv, io, math, random, time
 from concurrent.futures import ThreadPoolExecutor
 from fractions import Fraction
+from harness import ADMIN, call, log_in, server
 
-PASSWORD = "a long password"
-local = threading.local()
 rng = random.Random(1)
-
-
-def start():
-    env = dict(os.environ, ADMIN_NAME="admin", ADMIN_PASSWORD=PASSWORD)
-    with open("server.log", "a") as log:
-        server = subprocess.Popen([env["PROGRAM"]], env=env, stdout=subprocess.PIPE, stderr=log)
-    assert server.stdout.readline(), "the server didn't start"
-    return server
-
-
-def call(token, method, path, body=None, status=200):
-    if not hasattr(local, "connection"):
-        local.connection = http.client.HTTPConnection("127.0.0.1", os.environ["PORT"], timeout=60)
-    headers = {"content-type": "application/json"}
-    if token:
-        headers["authorization"] = f"Bearer {token}"
-    local.connection.request(method, path, body and json.dumps(body).encode(), headers)
-    reply = local.connection.getresponse()
-    text = reply.read().decode("utf-8-sig")
-    assert reply.status == status, (method, path, reply.status, text[:300])
-    return text if path.endswith(".csv") else json.loads(text)
 
 
 def in_parallel(task, items, threads=16):
@@ -91,16 +69,15 @@ def timed(label, action):
     return result
 
 
-server = start()
-try:
-    admin = call(None, "POST", "/login", {"name": "admin", "password": PASSWORD})["token"]
+with server():
+    admin = log_in()
     plan = {"name": "𝄞" * 200, "split_point": decimal(10**12, 2), "bands": [
         {"expected_losses_from": at * 10**9, "weighting": decimal(1, 4), "ballast": decimal(10**12, 2),
          "max_mod": "2.50"}
         for at in range(500)], "loss_limit": "900000000000.01", "medical_only_share": "0.3333"}
     plan_id = call(admin, "POST", "/plans", plan, 201)["id"]
     carrier_id = call(admin, "POST", "/carriers", {"name": "𝄞" * 200}, 201)["id"]
-    key = call(admin, "POST", f"/carriers/{carrier_id}/keys", {"label": "x", "password": PASSWORD}, 201)["key"]
+    key = call(admin, "POST", f"/carriers/{carrier_id}/keys", {"label": "x", "password": ADMIN["password"]}, 201)["key"]
     employer = {"name": "𝄞" * 200, "plan_id": plan_id, "first_year": 2023}
     path = "/employers/" + call(admin, "POST", "/employers", employer, 201)["id"]
 
@@ -157,11 +134,7 @@ try:
     timed("renaming its carrier", lambda: call(admin, "PATCH", f"/carriers/{carrier_id}", {"name": renamed}))
     assert {line["carrier"] for line in call(admin, "GET", f"{path}/worksheet")["claims"]} == {renamed}
 
-    server.kill()
-    server.wait()
-    server = timed("a restart", start)
-    del local.connection
+killed_at = time.monotonic()
+with server():
+    print(f"a restart: {time.monotonic() - killed_at:.2f} s", flush=True)
     check(call(admin, "GET", f"{path}/worksheet"), plan, payroll, claims, medical_only)
-finally:
-    server.kill()
-    server.wait()
