@@ -37,8 +37,9 @@ None.
 - Amounts run from 0 to 999,999,999,999.99, and rates and ratios have up to four places. An expected
   loss rate is at most 1,000, and a ratio at most 1. A figure that's out of range or has more places
   gets 400 naming it, and is never rounded.
-- A name has 1 to 200 characters, isn't blank or null, and is kept as typed.
-- A request's body can be 64 KiB, or 128 KiB for a plan. A page has 1 to 200 rows.
+- A plan's, an employer's or a carrier's name has 1 to 200 characters, isn't blank or null, and is
+  kept as typed.
+- A request's body can be 64 KiB, or 128 KiB for a plan. A list's `limit` is from 1 to 200.
 - A rater or a carrier's key can use 100,000 idempotency keys in a day. More get 429.
 
 ### Plans
@@ -111,9 +112,9 @@ None.
 ### The CSV
 - Every row has ten columns. A claim's has its carrier, then its date or an empty cell, and ends with
   "Medical only" ("yes" or "no"), "Counted primary" and "Counted excess".
-- "Loss limit" and "Medical-only share" follow "Split point". The last rows are "Mod before maximum",
-  "Maximum mod", "Years without payroll" (as "2026, 2027") and the mod. Each has its figure, or "none",
-  in the mod's column.
+- "Loss limit" and "Medical-only share" follow "Split point". Just above the mod come "Mod before
+  maximum", "Maximum mod" and "Years without payroll" (as "2026, 2027"). Each of those five has its
+  figure, or "none", in the mod's column.
 - A name or code that a spreadsheet would run or alter, such as class 0042 or claim MAR12, has a `'`
   before it. Only English months are known. Figures are written in full, though a spreadsheet keeps
   only 15 digits of each.
